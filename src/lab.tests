@@ -1,0 +1,85 @@
+const small = """
+  liquid Water: 12 minutes
+  dye Red 40: #ff0000, 10% in water
+  pen One: 1 part red 40
+  pen Two: 3 parts Red 40
+  """
+
+// Returns the message for a mistake in a line that's added to a good file.
+fn complaint(line: Str) -> Text {
+  _ = parse("{small}\n{line}") catch mistake {
+    expect mistake.line == 5
+    return mistake.message
+  }
+
+  "accepted"
+}
+
+test "lines come in any order, and names match whatever their case and spacing" {
+  lab = parse(
+    "\u{feff}# A comment.\r\n\r\n" + """
+      pen Felt\ttip : 2 parts  SKY blue,1 part lemon
+      Pen Biro: 5 parts lemon
+      dye Sky blue: #18a5e6, 55% in rubbing alcohol, 0% in water
+      dye Lemon: yellow, 100 % in Water, 7% in Rubbing\u{a0}alcohol
+      liquid Water: 1 minute
+      liquid Rubbing alcohol: 30 minutes
+      """
+  )
+  sky = Dye { name: "Sky blue", color: colors.rgb(0x18, 0xa5, 0xe6), clings: [0, 55] }
+  lemon = Dye { name: "Lemon", color: colors.rgb(255, 255, 0), clings: [100, 7] }
+  expect lab.liquids.map(liquid => (liquid.name, liquid.minutes))
+    == [("Water", 1), ("Rubbing alcohol", 30)]
+  expect lab.pens.map(pen => pen.name) == ["Felt tip", "Biro"]
+  expect lab.pens[0].recipe
+    == [Ingredient { dye: sky, parts: 2 }, Ingredient { dye: lemon, parts: 1 }]
+}
+
+test "a line that has the wrong shape is refused" {
+  expect complaint(each("ink Blue: 1", "pen: 1 part Red 40", "pen Three"))
+    == "expected liquid, dye or pen, then a name and a colon"
+  expect complaint("pen A, B: 1 part Red 40") == "a name can't have a comma"
+  expect complaint("pen \u{1b}[2J: 1 part Red 40") == "the line has a control character"
+  expect complaint("pen ONE: 1 part Red 40") == `there's already a pen named "ONE"`
+}
+
+test "a liquid needs a time" {
+  expect complaint("liquid Oil: {each("", "12", "2 hours", "1.5 minutes", "2 minutes or so")}")
+    == `expected the time to climb 10 cm, such as "12 minutes"`
+  expect complaint("liquid Oil: {each(0, 1441)} minutes") == "the minutes must be from 1 to 1440"
+}
+
+test "a dye needs a color, and one cling for each liquid" {
+  expect complaint("dye Blue: {each("", "bluish", "#0000ff80", "5% in water")}")
+    == "expected a color first, such as #18a5e6 or gold"
+  expect complaint("dye Blue: blue") == `say how it clings in "Water"`
+  expect complaint("dye Blue: blue, 5") == `expected a cling such as "40% in water", but found "5"`
+  expect complaint("dye Blue: blue, {each(-1, 101)}% in water") == "a cling must be from 0% to 100%"
+  expect complaint("dye Blue: blue, 5% in oil") == `there's no liquid named "oil"`
+  expect complaint("dye Blue: blue, 5% in water, 6% in water") == `"water" is listed twice`
+}
+
+test "a pen needs parts of listed dyes" {
+  expect complaint("pen Three:") == `expected a share such as "3 parts lemon", but found ""`
+  expect complaint("pen Three: {each(0, 1_000_001)} parts Red 40")
+    == "the parts must be from 1 to 1000000"
+  expect complaint("pen Three: 1 part teal") == `there's no dye named "teal"`
+  expect complaint("pen Three: 1 part Red 40, 2 parts red 40") == `"red 40" is listed twice`
+}
+
+expect parse("") fails Mistake { line: none, message: "list at least one liquid" }
+
+expect parse(small.replace("pen Two", "# pen Two")) fails Mistake {
+  line: none,
+  message: "list at least two pens",
+}
+
+test "a damaged file is read or refused, with no panic" (position: u16, new_byte: u8?) {
+  var damaged = copy small.bytes
+  index = Int(position) % damaged.size
+  if new_byte is some(byte) { damaged[index] = byte } else { damaged.truncate(index) }
+  _ = parse(damaged.utf8_lossy()) catch mistake {
+    expect not mistake.message.is_empty()
+    return
+  }
+}
