@@ -57,8 +57,21 @@ pub fn Trace.units_in(self, cell: Size) -> Int {
   if cell < @edge() { @wet[cell] + @fixed[cell] } else { 0 }
 }
 
+// Runs one second, in which the liquid rises by `cells`.
+pub fn Trace.climb(edit self, cells: Size) {
+  claim @units == old @units and @edge() == (old self).edge() + cells
+
+  @settle()
+  for _ in 0..cells {
+    @rise()
+    @settle()
+  }
+
+  @drift()
+}
+
 // Moves dye between each cell's layers, until the paper holds its share.
-pub fn Trace.settle(edit self) {
+fn Trace.settle(edit self) {
   claim @units == old @units and @edge() == (old self).edge()
 
   for cell in 0..@wet.size {
@@ -71,7 +84,7 @@ pub fn Trace.settle(edit self) {
 
 // Lifts the liquid by one cell. Clean liquid comes in at the bottom, and clean paper is wetted at
 // the top.
-pub fn Trace.rise(edit self) {
+fn Trace.rise(edit self) {
   claim @units == old @units and @edge() == (old self).edge() + 1
 
   @wet.insert(0, 0)
@@ -79,7 +92,7 @@ pub fn Trace.rise(edit self) {
 }
 
 // Lets the wet dye drift for one second. This is what blurs the bands in a slow liquid.
-pub fn Trace.drift(edit self) {
+fn Trace.drift(edit self) {
   claim @units == old @units and @edge() == (old self).edge()
 
   // Both flows between two cells come from their counts at the start of the second, or the bands
