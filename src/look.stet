@@ -1,0 +1,52 @@
+// What a strip looks like. The comparison and every picture take their colors from here.
+import colors { Color }
+import ./strip { Strip, height }
+
+// A cell with this much of one dye has exactly the color that the lab file gives it.
+const full_color_units = 20_000.0
+
+// No real dye stops all the light. Without this, a trace of a pure color would look like a lot.
+const least_light = 0.02
+
+pub data Rgb { red: u8, green: u8, blue: u8 }
+
+pub const white = Rgb { red: 255, green: 255, blue: 255 }
+
+// The color of each cell of a strip, from the bottom up.
+pub type Look { pub readonly edge: Size, pub readonly cells: List<Rgb> }
+  claim @cells.size == height
+  // No color is ahead of the wet edge.
+  claim every cell, color in @cells {
+    if cell >= @edge { color == white }
+  }
+
+pub fn Look.of(strip: Strip) -> Look {
+  claim result.edge == strip.edge
+
+  Look { edge: strip.edge, cells: List.filled_by(height, cell => color_of(strip, cell)) }
+}
+
+// Returns a strip with no ink on it.
+pub fn Look.blank() -> Look { Look { edge: 0, cells: List.filled(height, white) } }
+
+fn color_of(strip: Strip, cell: Size) -> Rgb {
+  if strip.bands.all(band => band.trace.units_in(cell) == 0) { return white }
+
+  Rgb {
+    red: brightness(strip, cell, color => color.red()),
+    green: brightness(strip, cell, color => color.green()),
+    blue: brightness(strip, cell, color => color.blue()),
+  }
+}
+
+// Each dye lets through a share of the light that the others leave (the Beer-Lambert law), which is
+// why a thick mixture looks black.
+fn brightness(strip: Strip, cell: Size, channel: fn(Color) -> u8) -> u8 {
+  var light = 1.0
+  for band in strip.bands {
+    passed = colors.srgb_to_linear(F64(channel(band.color)) / 255.0)
+    light *= max(passed, least_light).pow(F64(band.trace.units_in(cell)) / full_color_units)
+  }
+
+  u8((colors.linear_to_srgb(light) * 255.0).round().to_int_clamped(0, 255))
+}

@@ -1,0 +1,48 @@
+import ./lab
+
+// Returns a recipe's strip after `seconds` in water.
+fn look_of(recipe: Str, seconds: strip.Seconds) -> Look {
+  shelf = """
+    liquid Water: 10 minutes
+    dye Cyan: #20b0e0, 0% in water
+    dye Magenta: #e03090, 50% in water
+    dye Yellow: #f8e020, 80% in water
+    dye Filler: white, 50% in water
+    pen First: {recipe}
+    pen Second: 1 part cyan
+    """
+  var climbing = Strip(lab.parse(shelf), 0, 0)
+  climbing.run_until(seconds)
+  Look.of(climbing)
+}
+
+const black_ink = "1 part cyan, 1 part magenta, 1 part yellow"
+
+test "a mixture starts as a black line on white paper" {
+  for cell, color in look_of(black_ink, 0).cells {
+    if 18 <= cell < 22 {
+      expect color.red < 10 and color.green < 10 and color.blue < 10
+    } else {
+      expect color == white
+    }
+  }
+}
+
+test "black comes apart into its colors" {
+  cells = look_of(black_ink, 600).cells
+  (yellow, magenta, cyan) = (cells[60], cells[119], cells[216])
+  expect yellow.red > 230 and yellow.green > 200 and yellow.blue < 80
+  expect magenta.red > 200 and magenta.green < 100
+  expect cyan.red < 60 and cyan.blue > 180
+}
+
+test "20,000 units in a cell have the dye's own color" {
+  expect look_of("8 parts magenta, 92 parts filler", 0).cells[20]
+    == Rgb { red: 0xe0, green: 0x30, blue: 0x90 }
+}
+
+test "a dye that doesn't cling reaches the wet edge, and stops there" {
+  look = look_of("1 part cyan", each(1, 100, 599))
+  expect look.cells[look.edge - 1] != white
+  expect look.cells[look.edge..].all(color => color == white)
+}
