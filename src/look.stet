@@ -12,9 +12,29 @@ pub data Rgb { red: u8, green: u8, blue: u8 }
 
 pub const white = Rgb { red: 255, green: 255, blue: 255 }
 
-// The color of each cell of a strip, from the bottom up.
-pub type Look { pub readonly edge: Size, pub readonly cells: List<Rgb> }
-  claim @cells.size == height
+// A color in Oklab, in thousandths. Equal distances there look about equally different.
+pub data Shade { lightness: i16, green_to_red: i16, blue_to_yellow: i16 }
+
+pub fn shade_of(color: Rgb) -> Shade {
+  (lightness, a, b) = colors.rgb(color.red, color.green, color.blue).to_oklab()
+  Shade {
+    lightness: thousandths(lightness),
+    green_to_red: thousandths(a),
+    blue_to_yellow: thousandths(b),
+  }
+}
+
+fn thousandths(value: F64) -> i16 { i16((value * 1000.0).round().to_int_clamped(-1000, 1000)) }
+
+// The color of each cell of a strip, from the bottom up. The shades are the same colors, converted
+// once because a strip is compared with every other.
+pub type Look {
+  pub readonly edge: Size,
+  pub readonly cells: List<Rgb>,
+  pub readonly shades: List<Shade>,
+}
+  claim @cells.size == height and @shades.size == height
+  claim every cell in 0..height { @shades[cell] == shade_of(@cells[cell]) }
   // No color is ahead of the wet edge.
   claim every cell, color in @cells {
     if cell >= @edge { color == white }
@@ -23,11 +43,14 @@ pub type Look { pub readonly edge: Size, pub readonly cells: List<Rgb> }
 pub fn Look.of(strip: Strip) -> Look {
   claim result.edge == strip.edge
 
-  Look { edge: strip.edge, cells: List.filled_by(height, cell => color_of(strip, cell)) }
+  cells = List.filled_by(height, cell => color_of(strip, cell))
+  Look { edge: strip.edge, shades: cells.map(color => shade_of(color)), cells }
 }
 
 // Returns a strip with no ink on it.
-pub fn Look.blank() -> Look { Look { edge: 0, cells: List.filled(height, white) } }
+pub fn Look.blank() -> Look {
+  Look { edge: 0, cells: List.filled(height, white), shades: List.filled(height, shade_of(white)) }
+}
 
 fn color_of(strip: Strip, cell: Size) -> Rgb {
   if strip.bands.all(band => band.trace.units_in(cell) == 0) { return white }

@@ -1,20 +1,4 @@
-import ./lab
-
-// Returns a recipe's strip after `seconds` in water.
-fn look_of(recipe: Str, seconds: strip.Seconds) -> Look {
-  shelf = """
-    liquid Water: 10 minutes
-    dye Cyan: #20b0e0, 0% in water
-    dye Magenta: #e03090, 50% in water
-    dye Yellow: #f8e020, 80% in water
-    dye Filler: white, 50% in water
-    pen First: {recipe}
-    pen Second: 1 part cyan
-    """
-  var climbing = Strip(lab.parse(shelf), 0, 0)
-  climbing.run_until(seconds)
-  Look.of(climbing)
-}
+import ./helpers { look_of }
 
 const black_ink = "1 part cyan, 1 part magenta, 1 part yellow"
 

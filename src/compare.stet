@@ -1,0 +1,64 @@
+// Whether a student could tell two strips apart by eye.
+import ./look { Look, Shade }
+import ./strip { height }
+import ./trace { cells_per_mm }
+
+// A student wouldn't trust a smaller change of color than this, in thousandths of Oklab.
+const least_change = 50
+
+// Two real strips never line up exactly, so a color matches one that's this many cells away.
+const slack = 1 * cells_per_mm
+
+// Two strips can be told apart if they differ by this many points. That takes about 6 mm in which
+// the change of color is three times the least, or a shorter stretch with a stronger change.
+pub const points_needed = 25
+
+// Returns the difference between two strips, in points: the root of the sum, over the millimeters,
+// of the square of the change of color beyond the least, in hundredths. The squares make a sharp
+// band count for more than the same dye smeared out, so a strip can be run for too long.
+pub fn difference(a: Look, b: Look) -> Int {
+  claim result >= 0
+
+  // Points only come from a plain change of color, at the same height on both strips.
+  claim if looks_alike(a, b) { result == 0 }
+
+  var squares = 0
+  for cell in 0..height {
+    invariant squares >= 0
+    invariant if looks_alike(a, b) { squares == 0 }
+
+    excess = max(mismatch(a, cell, b), mismatch(b, cell, a)) - least_change
+    if excess > 0 { squares += excess * excess }
+  }
+
+  (squares / (100 * cells_per_mm)).isqrt()
+}
+
+// Is there no height at which the two strips have plainly different colors?
+pub spec fn looks_alike(a: Look, b: Look) -> Bool {
+  every cell in 0..height {
+    distance(look.shade_of(a.cells[cell]), look.shade_of(b.cells[cell])) <= least_change
+  }
+}
+
+// Returns how far the color of a cell is from the closest one at about that height on `other`.
+fn mismatch(own: Look, cell: Size, other: Look) -> Int {
+  require cell < height
+  claim result <= distance(own.shades[cell], other.shades[cell])
+
+  var closest = distance(own.shades[cell], other.shades[cell])
+  for nearby in max(cell - slack, 0)..min(cell + slack + 1, height) {
+    closest = min(closest, distance(own.shades[cell], other.shades[nearby]))
+  }
+
+  closest
+}
+
+fn distance(a: Shade, b: Shade) -> Int {
+  claim if a == b { result == 0 }
+
+  lightness = Int(a.lightness) - b.lightness
+  red = Int(a.green_to_red) - b.green_to_red
+  yellow = Int(a.blue_to_yellow) - b.blue_to_yellow
+  (lightness * lightness + red * red + yellow * yellow).isqrt()
+}

@@ -1,0 +1,34 @@
+import ./helpers { look_of }
+
+fn is_told_apart(a: Str, b: Str, seconds: strip.Seconds = 600) -> Bool {
+  (first, second) = (look_of(a, seconds), look_of(b, seconds))
+  expect difference(first, second) == difference(second, first)
+  difference(first, second) >= points_needed
+}
+
+test "a band of another color, at another height, or that one pen lacks, tells pens apart" {
+  expect is_told_apart("1 part magenta", "1 part green")
+  expect is_told_apart("1 part magenta", "1 part quick magenta")
+  expect is_told_apart("1 part magenta", "4 parts magenta, 1 part yellow")
+  expect is_told_apart("1 part magenta", "9 parts magenta, 1 part soot")
+}
+
+test "different recipes that look the same aren't told apart" {
+  expect not is_told_apart("1 part magenta", "1 part magenta's double")
+  expect not is_told_apart("1 part magenta, 2 parts cyan", "20 parts cyan, 10 parts magenta")
+  expect not is_told_apart("10 parts magenta, 10 parts cyan", "11 parts magenta, 10 parts cyan")
+  expect not is_told_apart("1 part magenta", "1000 parts magenta, 1 part green")
+}
+
+test "black inks are only told apart once they have separated" {
+  first = "1 part cyan, 1 part magenta, 1 part yellow"
+  second = "1 part cyan, 1 part quick magenta, 1 part yellow"
+  expect not is_told_apart(first, second, 0)
+  expect is_told_apart(first, second, 120)
+}
+
+test "a line of black against white earns the points that its size and contrast give" {
+  // Black is 100 hundredths from white, which is 95 beyond the least, and the line is 2 mm thick.
+  expect difference(look_of("1 part soot", 0), Look.blank()) == (2 * 95 * 95).isqrt()
+  expect difference(look_of("1 part filler"), Look.blank()) == 0
+}

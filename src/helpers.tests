@@ -1,0 +1,29 @@
+import ./lab { Lab }
+import ./look { Look }
+import ./strip { Seconds, Strip }
+
+const shelf = """
+  liquid Water: 10 minutes
+  dye Cyan: #20b0e0, 0% in water
+  dye Magenta: #e03090, 50% in water
+  dye Yellow: #f8e020, 80% in water
+  dye Filler: white, 50% in water
+  dye Magenta's double: #e23292, 51% in water
+  dye Quick magenta: #e03090, 30% in water
+  dye Green: #20a868, 50% in water
+  dye Soot: #383838, 100% in water
+  """
+
+// Returns a lab with one liquid, and a pen for each recipe.
+pub fn lab_of(recipes: [Str]) -> Lab {
+  var text = "{shelf}\n"
+  for at, recipe in recipes { text.add("pen Pen {at + 1}: {recipe}\n") }
+  lab.parse(text)
+}
+
+// Returns a recipe's strip after `seconds` in water.
+pub fn look_of(recipe: Str, seconds: Seconds = 600) -> Look {
+  var climbing = Strip(lab_of([recipe, recipe]), 0, 0)
+  climbing.run_until(seconds)
+  Look.of(climbing)
+}
