@@ -1,0 +1,101 @@
+// Tries every liquid and stopping time, and picks the clearest.
+import ./compare { difference, points_needed }
+import ./lab { Lab, Minutes }
+import ./look { Look }
+import ./strip { Seconds, Strip }
+
+const seconds_between_stops = 30
+
+// How well one trial tells the pens apart.
+pub data Score {
+  distinct_pens: Int,   // Pens that can be told from every other, and from blank paper.
+  distinct_pairs: Int,  // Pairs of pens that can be told apart.
+  weakest_points: Int,  // The smallest difference among those pairs, or 0 if there are none.
+  total_points: Int,    // The sum of the differences of all the pairs.
+}
+
+// `liquid` is a position in the lab.
+pub data Trial { liquid: Size, stop: Seconds, score: Score }
+
+// Returns a strip for each of the lab's pens, all just stood in the same liquid.
+pub fn start(lab: Lab, liquid: Size) -> List<Strip> {
+  List.filled_by(lab.pens.size, pen => Strip(lab, pen, liquid))
+}
+
+// Runs the strips on until `stop`, and returns how they look then.
+pub fn looks_at(edit strips: [Strip], stop: Seconds) -> List<Look> {
+  for edit strip in strips { strip.run_until(stop) }
+  strips.map(strip => Look.of(strip))
+}
+
+// Tries each liquid at every half minute, until it reaches the top or the time is up.
+pub fn try_all(lab: Lab, time_limit: Minutes) -> List<Trial> {
+  claim every trial in result { trial.stop <= time_limit * 60 }
+
+  var trials = List<Trial>()
+  for liquid, listed in lab.liquids {
+    var strips = start(lab, liquid)
+    last_stop = min(time_limit, listed.minutes) * 60
+    for stop in seconds_between_stops..=last_stop by seconds_between_stops {
+      trials.push(Trial { liquid, stop, score: score_of(looks_at(edit strips, stop)) })
+    }
+  }
+
+  trials
+}
+
+fn score_of(looks: [Look]) -> Score {
+  blank = Look.blank()
+  var is_distinct = looks.map(look => difference(look, blank) >= points_needed)
+  var told_apart = List<Int>(), total_points = 0
+  for first in 0..looks.size {
+    for second in 0..first {
+      points = difference(looks[first], looks[second])
+      total_points += points
+      if points >= points_needed {
+        told_apart.push(points)
+      } else {
+        is_distinct[first] = false
+        is_distinct[second] = false
+      }
+    }
+  }
+
+  Score {
+    distinct_pens: is_distinct.count(flag => flag),
+    distinct_pairs: told_apart.size,
+    weakest_points: told_apart.min() else 0,
+    total_points,
+  }
+}
+
+// Returns the clearest trial. Of two that tie, it's the shorter, and then the one that's first.
+pub fn clearest(trials: [Trial]) -> Trial {
+  require trials.size > 0
+  claim trials.has(result)
+  claim every other in trials { not is_better(other, result) }
+
+  // No other trial offers more pens that a class could identify.
+  claim every other in trials { other.score.distinct_pens <= result.score.distinct_pens }
+
+  var best = trials[0]
+  for trial in trials {
+    if trial.rank() > best.rank() { best = trial }
+  }
+
+  best
+}
+
+fn Trial.rank(self) -> (Int, Int, Int, Int, Int) {
+  score = @score
+  (score.distinct_pens, score.distinct_pairs, score.weakest_points, score.total_points, -@stop)
+}
+
+spec fn is_better(a: Trial, b: Trial) -> Bool {
+  (x, y) = (a.score, b.score)
+  if x.distinct_pens != y.distinct_pens { return x.distinct_pens > y.distinct_pens }
+  if x.distinct_pairs != y.distinct_pairs { return x.distinct_pairs > y.distinct_pairs }
+  if x.weakest_points != y.weakest_points { return x.weakest_points > y.weakest_points }
+  if x.total_points != y.total_points { return x.total_points > y.total_points }
+  a.stop < b.stop
+}
