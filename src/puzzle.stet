@@ -2,7 +2,7 @@
 import ./compare { difference, looks_alike, points_needed }
 import ./look { Look }
 
-// What a pen is most easily mistaken for. `pen` is none if that's blank paper.
+// What a pen is most easily mistaken for. `pen` is none if its ink is too pale to see.
 pub data Rival { pen: Size?, points: Int }
 
 // A strip for each pen, one of which is the mystery. A worksheet can only be made from one of
@@ -25,15 +25,18 @@ spec fn is_fair(looks: [Look], pen: Int) -> Bool {
 }
 
 pub fn closest_rival(looks: [Look], pen: Size) -> Rival {
-  require pen < looks.size
+  require pen < looks.size, looks.size >= 2
   claim result.is_told_apart() == is_fair(looks, pen)
 
-  var closest = Rival { pen: none, points: difference(looks[pen], Look.blank()) }
-  for other in 0..looks.size {
-    invariant closest.is_told_apart()
-      == (difference(looks[pen], Look.blank()) >= points_needed and every earlier in 0..other {
-        if earlier != pen { difference(looks[pen], looks[earlier]) >= points_needed }
-      })
+  blank = Rival { pen: none, points: difference(looks[pen], Look.blank()) }
+  if not blank.is_told_apart() { return blank }
+
+  first = if pen == 0 { 1 } else { 0 }
+  var closest = Rival { pen: first, points: difference(looks[pen], looks[first]) }
+  for other in first + 1..looks.size {
+    invariant closest.is_told_apart() == every earlier in 0..other {
+      if earlier != pen { difference(looks[pen], looks[earlier]) >= points_needed }
+    }
 
     if other == pen { continue }
 

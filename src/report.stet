@@ -1,0 +1,78 @@
+// The teacher's report, which is also the answer key.
+import unicode
+import ./compare
+import ./puzzle
+import ./rehearsal { Rehearsal }
+import ./strip { Seconds, Strip }
+import ./trace { cells_per_mm, ink_line }
+import ./trial
+
+// Formats a time as a stopwatch shows it, in minutes and seconds.
+pub fn clock(seconds: Seconds) -> Text { "{seconds / 60}:{(seconds % 60).zero_pad(2)}" }
+
+pub fn text(rehearsal: Rehearsal) -> Text {
+  var sections: List<Text> = [liquids(rehearsal), advice(rehearsal)]
+  for pen in 0..rehearsal.lab.pens.size {
+    sections.push(verdict(rehearsal, pen) + bands(rehearsal.strips[pen]))
+  }
+
+  if rehearsal.puzzle is some(made) {
+    sections.push(
+      "The mystery is pen {made.mystery + 1}, {rehearsal.lab.pens[made.mystery].name}.\n"
+    )
+  }
+
+  sections.join("\n")
+}
+
+fn liquids(rehearsal: Rehearsal) -> Text {
+  pens = rehearsal.lab.pens.size
+  var rows: List<List<Text>> = [["Liquid", "Stop", "Distinct pens", "Distinct pairs", "Weakest"]]
+  for liquid, listed in rehearsal.lab.liquids {
+    best = trial.clearest(rehearsal.trials.filter(tried => tried.liquid == liquid))
+    score = best.score
+    rows.push([
+      listed.name,
+      clock(best.stop),
+      "{score.distinct_pens} of {pens}",
+      "{score.distinct_pairs} of {pens * (pens - 1) / 2}",
+      if score.distinct_pairs == 0 { "-" } else { "{score.weakest_points} points" },
+    ])
+  }
+
+  "The best stop in each liquid, within {rehearsal.time_limit.with_noun("minute", "minutes")}. "
+    + "It takes {compare.points_needed} points to tell two strips apart.\n\n"
+    + unicode.format_table(rows, [:left, :right, :right, :right, :right])
+}
+
+fn advice(rehearsal: Rehearsal) -> Text {
+  "Use {rehearsal.liquid_name()}, and stop at {clock(rehearsal.best.stop)}, "
+    + "when the wet edge is {edge_mm(rehearsal.strips[0])} mm above the ink line.\n"
+}
+
+fn edge_mm(strip: Strip) -> F64 { F64(strip.edge - ink_line) / F64(cells_per_mm) }
+
+fn verdict(rehearsal: Rehearsal, pen: Size) -> Text {
+  rival = puzzle.closest_rival(rehearsal.looks, pen)
+  relation = if rival.is_told_apart() { "is most like" } else { "can't be told from" }
+  rival_name = if rival.pen is some(other) { rehearsal.lab.pens[other].name } else { "blank paper" }
+  points = rival.points.with_noun("point", "points")
+  "{pen + 1}. {rehearsal.lab.pens[pen].name} {relation} {rival_name} ({points}).\n"
+}
+
+// Lists a strip's dyes from the top down. Rf is a band's height as a share of the wet edge's.
+fn bands(strip: Strip) -> Text {
+  var rows = List<List<Text>>()
+  for band in strip.bands.sorted_by(listed => Int(listed.trace.cling)) {
+    var row: List<Text> = [" ", band.dye, "{band.trace.units.with_commas()} units"]
+    if band.trace.height_mm() is some(height) {
+      // Drift can leave the middle of a band that hardly climbs a hair below the line.
+      shown = max(height, 0.0)
+      row.append(["{shown.to_fixed(0)} mm", "Rf {(shown / edge_mm(strip)).to_fixed(2)}"])
+    }
+
+    rows.push(row)
+  }
+
+  unicode.format_table(rows, [:left, :left, :right, :right])
+}
