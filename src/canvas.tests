@@ -1,0 +1,38 @@
+const black = Rgb { red: 0, green: 0, blue: 0 }
+
+test "a PPM file has its header, and then the pixels row by row" {
+  var canvas = Canvas(2, 2, Rgb { red: 1, green: 2, blue: 3 })
+  canvas.set(1, 0, Rgb { red: 7, green: 8, blue: 9 })
+  pixels: List<u8> = [1, 2, 3, 7, 8, 9, 1, 2, 3, 1, 2, 3]
+  expect canvas.ppm() == concat(["P6\n2 2\n255\n", pixels])
+}
+
+test "letters are drawn upright, from left to right" {
+  var canvas = Canvas(2 * letter_width, letter_height, look.white)
+  canvas.write(0, 0, lettering("l7"), black)
+  rows = List.filled_by(font.height, row => {
+    List
+      .filled_by(11, x => if canvas.get(x * dot, row * dot) == black { "#" } else { "." })
+      .join("")
+  })
+
+  expect rows.join("\n") == """
+    #.....#####
+    #.........#
+    #........#.
+    #.......#..
+    #......#...
+    #......#...
+    #####..#...
+    """
+}
+
+test "every character but a space leaves a mark, inside its own place" {
+  for letter in List.filled_by(128, byte => Char(u8(byte))) + ['…', '墨'] {
+    var canvas = Canvas(font.width * dot, letter_height, look.white)
+    canvas.write(0, 0, "{letter}", black)
+    expect canvas.bytes.has(0) == (letter != ' ')
+  }
+}
+
+expect lettering("Zoë’s café pen") == "ZOE'S CAFE PEN"
