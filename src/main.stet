@@ -1,20 +1,23 @@
-// Reads the command line and the lab file, and prints what the rehearsal found.
+// Reads the command line and the lab file, and saves and prints what the rehearsal found.
 import cli
 import io
 import system
+import ./frame
 import ./lab { Lab, Minutes }
-import ./rehearsal { rehearse }
+import ./rehearsal { Rehearsal, rehearse }
 import ./report
+import ./trial
 
 // Rehearses a paper chromatography lesson: finds the liquid and the stopping time that best tell
-// the pens in the file LAB apart.
+// the pens in the file LAB apart, and saves frames of that trial in the folder OUT.
 data Options {
   lab: cli.File,
+  out: cli.File,
   minutes: Minutes = 20,  // the longest that the class can wait
   mystery: Text?,         // the pen to use as the mystery, in place of the hardest fair one
 }
 
-Options is cli.Cli { lab as "LAB", mystery as "--mystery PEN" }
+Options is cli.Cli { lab as "LAB", out as "OUT", mystery as "--mystery PEN" }
 
 // The ways that a run can fail. Each one holds the message for the user.
 type Failure = no_mystery(Text) | bad_input(Text) | write_failed(Text)
@@ -32,10 +35,27 @@ fn find_pen(listed: Lab, name: Str) -> Size {
     else fail Failure.bad_input("there's no pen named \"{name}\"")
 }
 
+// Runs the best trial again, and saves each frame as it's drawn.
+fn save_frames(rehearsal: Rehearsal, folder: Path) {
+  io.make_folders(folder)
+  stop = rehearsal.best.stop
+  var strips = trial.start(rehearsal.lab, rehearsal.best.liquid)
+  for number in 0..=frame.last {
+    now = frame.time_of(number, stop)
+    looks = trial.looks_at(edit strips, now)
+    picture = frame.draw(rehearsal.lab.pens, looks, rehearsal.liquid_name(), now, stop)
+    io.save("{folder}/{number.zero_pad(2)}.ppm", picture.ppm(), durable: false)
+  }
+}
+
 fn run(options: Options) {
   listed = read_lab(options.lab)
   wanted: Size? = if options.mystery is some(name) { find_pen(listed, name) } else { none }
   rehearsal = rehearse(listed, options.minutes, wanted)
+  save_frames(rehearsal, "{options.out.path()}/frames") catch e {
+    fail Failure.write_failed(e.unquoted().text())
+  }
+
   io.write_stdout(report.text(rehearsal)) catch e { fail Failure.write_failed("{e}") }
 
   if rehearsal.puzzle is none {

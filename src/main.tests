@@ -1,5 +1,5 @@
 // These tests run the real main on a simulated machine.
-import server/scenarios { CommandResult, run_command }
+import server/scenarios { CommandResult, read_file_bytes, run_command }
 
 const black_pens: [u8] = embed "../examples/black-pens.txt"
 
@@ -48,22 +48,23 @@ test "the report gives the trial, each pen's bands, and the mystery" with scenar
 
     """
   with_labs(() => {
-    expect run_command("trio") == CommandResult { stdout: expected }
+    expect run_command("trio out") == CommandResult { stdout: expected }
   })
 }
 
 test "the example's pens are clearest in salt water, if there's time" with scenarios {
   with_labs(() => {
-    expect run_command("black").stdout.contains("Use Salt water, and stop at 7:30,")
-    expect run_command("black --minutes 2").stdout.contains("Use Salt water, and stop at 2:00,")
+    expect run_command("black out").stdout.contains("Use Salt water, and stop at 7:30,")
+    expect run_command("black out --minutes 2").stdout.contains("Use Salt water, and stop at 2:00,")
   })
 }
 
 test "she can name the mystery, unless it has a twin" with scenarios {
   with_labs(() => {
-    expect run_command("black --mystery marker").stdout.ends_with("The mystery is pen 5, Marker.\n")
+    expect run_command("black out --mystery marker").stdout
+      .ends_with("The mystery is pen 5, Marker.\n")
 
-    refused = run_command("trio --mystery second")
+    refused = run_command("trio out --mystery second")
     expect refused.exit_code == 1 and not refused.stdout.contains("mystery")
     expect refused.stderr
       == "inkclimb: Second can't be told apart in the clearest trial, so it can't be the mystery\n"
@@ -72,7 +73,7 @@ test "she can name the mystery, unless it has a twin" with scenarios {
 
 test "with only twins, the report says why there's no mystery" with scenarios {
   with_labs(() => {
-    outcome = run_command("twins")
+    outcome = run_command("twins out")
     expect outcome.exit_code == 1
     expect outcome.stdout.contains("1. First can't be told from Second (0 points).")
     expect outcome.stderr
@@ -80,11 +81,29 @@ test "with only twins, the report says why there's no mystery" with scenarios {
   })
 }
 
-table BadInput | arguments: Str         | message: Str {
-  missing_file | "lost"                 | "lost: no such file or folder"
-  wrong_line   | "wrong"                | `wrong:7: there's no dye named "teal"`
-  empty_file   | "empty"                | "empty: list at least one liquid"
-  unknown_pen  | "trio --mystery quill" | `there's no pen named "quill"`
+test "the frames run from the start to the stop" with scenarios {
+  with_labs(() => {
+    _ = run_command("trio out")
+    first = read_file_bytes("out/frames/00.ppm") else panic("there's no first frame")
+    last = read_file_bytes("out/frames/60.ppm") else panic("there's no last frame")
+    expect first.starts_with("P6\n492 620\n255\n") and first.size == 15 + 492 * 620 * 3
+    expect last.size == first.size and last != first
+    expect read_file_bytes("out/frames/61.ppm") is none
+  })
+}
+
+test "an output folder that can't be made is reported" with scenarios {
+  with_labs(() => {
+    outcome = run_command("trio twins")
+    expect outcome.exit_code == 3 and outcome.stderr.starts_with("inkclimb: twins")
+  })
+}
+
+table BadInput | arguments: Str             | message: Str {
+  missing_file | "lost out"                 | "lost: no such file or folder"
+  wrong_line   | "wrong out"                | `wrong:7: there's no dye named "teal"`
+  empty_file   | "empty out"                | "empty: list at least one liquid"
+  unknown_pen  | "trio out --mystery quill" | `there's no pen named "quill"`
 }
 
 test "bad input is refused with its reason" with scenarios {
@@ -94,6 +113,6 @@ test "bad input is refused with its reason" with scenarios {
         == CommandResult { exit_code: 2, stderr: "inkclimb: {bad.message}\n" }
     }
 
-    expect run_command("trio --minutes 0").exit_code == 2
+    expect run_command("trio out --minutes 0").exit_code == 2
   })
 }
