@@ -27,3 +27,9 @@ pub fn look_of(recipe: Str, seconds: Seconds = 600) -> Look {
   climbing.run_until(seconds)
   Look.of(climbing)
 }
+
+// Returns the colors that a worksheet gives one strip, as markup.
+pub fn ink_of(svg: Str, id: Str) -> Text {
+  (_, some(rest)) = svg.cut_text("<linearGradient id='{id}' ") else panic("there's no ink {id}")
+  rest.cut_text("</linearGradient>").0
+}

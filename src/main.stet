@@ -7,9 +7,10 @@ import ./lab { Lab, Minutes }
 import ./rehearsal { Rehearsal, rehearse }
 import ./report
 import ./trial
+import ./worksheet
 
 // Rehearses a paper chromatography lesson: finds the liquid and the stopping time that best tell
-// the pens in the file LAB apart, and saves frames of that trial in the folder OUT.
+// the pens in the file LAB apart, and saves frames, a worksheet and its key in the folder OUT.
 data Options {
   lab: cli.File,
   out: cli.File,
@@ -35,6 +36,22 @@ fn find_pen(listed: Lab, name: Str) -> Size {
     else fail Failure.bad_input("there's no pen named \"{name}\"")
 }
 
+// An earlier run's worksheet goes first, and the new one is saved last, so that a worksheet is
+// never left beside another run's answer key.
+fn save(rehearsal: Rehearsal, key: Str, folder: Path) {
+  sheet: Path = "{folder}/worksheet.svg"
+  io.make_folders(folder)
+  io.remove(sheet)
+  save_frames(rehearsal, "{folder}/frames")
+  io.save("{folder}/answer-key.txt", key)
+  if rehearsal.puzzle is some(puzzle) {
+    io.save(
+      sheet,
+      worksheet.svg(rehearsal.lab.pens, puzzle, rehearsal.liquid_name(), rehearsal.best.stop),
+    )
+  }
+}
+
 // Runs the best trial again, and saves each frame as it's drawn.
 fn save_frames(rehearsal: Rehearsal, folder: Path) {
   io.make_folders(folder)
@@ -52,11 +69,12 @@ fn run(options: Options) {
   listed = read_lab(options.lab)
   wanted: Size? = if options.mystery is some(name) { find_pen(listed, name) } else { none }
   rehearsal = rehearse(listed, options.minutes, wanted)
-  save_frames(rehearsal, "{options.out.path()}/frames") catch e {
+  key = report.text(rehearsal)
+  save(rehearsal, key, options.out.path()) catch e {
     fail Failure.write_failed(e.unquoted().text())
   }
 
-  io.write_stdout(report.text(rehearsal)) catch e { fail Failure.write_failed("{e}") }
+  io.write_stdout(key) catch e { fail Failure.write_failed("{e}") }
 
   if rehearsal.puzzle is none {
     fail Failure.no_mystery(

@@ -1,5 +1,6 @@
 // These tests run the real main on a simulated machine.
-import server/scenarios { CommandResult, read_file_bytes, run_command }
+import server/scenarios { CommandResult, read_file, read_file_bytes, run_command }
+import ./helpers { ink_of }
 
 const black_pens: [u8] = embed "../examples/black-pens.txt"
 
@@ -89,6 +90,29 @@ test "the frames run from the start to the stop" with scenarios {
     expect first.starts_with("P6\n492 620\n255\n") and first.size == 15 + 492 * 620 * 3
     expect last.size == first.size and last != first
     expect read_file_bytes("out/frames/61.ppm") is none
+  })
+}
+
+test "the worksheet's mystery is the pen that the saved key names" with scenarios {
+  (number, name) = each((2, "Fineliner"), (5, "Marker"))
+  with_labs(() => {
+    printed = run_command("black out --mystery {name}").stdout
+    expect printed.ends_with("The mystery is pen {number}, {name}.\n")
+    expect read_file("out/answer-key.txt") == printed
+
+    sheet = read_file("out/worksheet.svg") else panic("there's no worksheet")
+    for pen in 1..=5 {
+      expect (ink_of(sheet, "pen-{pen}") == ink_of(sheet, "mystery")) == (pen == number)
+    }
+  })
+}
+
+test "a run with no mystery doesn't leave an earlier run's worksheet" with scenarios {
+  with_labs(() => {
+    expect run_command("trio out").exit_code == 0
+    expect read_file("out/worksheet.svg") is not none
+    expect run_command(each("twins out", "trio out --mystery first")).exit_code == 1
+    expect read_file("out/worksheet.svg") is none
   })
 }
 

@@ -7,3 +7,5 @@ cp "$(dirname "$0")/../examples/black-pens.txt" lab.txt
 grep -qF 'Use Salt water, and stop at 7:30' printed
 grep -qF 'The mystery is pen 1, Felt tip.' printed
 [ "$(ls out/frames | wc -l)" -eq 61 ]
+cmp printed out/answer-key.txt
+grep -qF 'Which pen wrote the note?' out/worksheet.svg

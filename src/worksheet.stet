@@ -1,0 +1,168 @@
+// The students' worksheet, as an SVG file. Its units are millimeters, so that it prints life size.
+import markup
+import unicode
+import unicode/wrapping
+import ./lab { Pen }
+import ./look { Look, Rgb }
+import ./puzzle { Puzzle }
+import ./report
+import ./strip { Seconds }
+import ./trace { cells_per_mm, ink_line }
+
+// With one row of strips, this is an A4 page. Each further row makes the page longer.
+const page_width = 210
+const heading_height = 48
+const row_height = 142
+const questions_height = 107
+const pens_per_row = 6
+
+// These are measured across the page, or down from the top of a row.
+const ruler_x = 21
+const mystery_x = 35
+const first_pen_x = 65
+const lane_width = 25
+const paper_width = 16
+const surface = 118  // Where the liquid stood.
+
+const label_columns = 13
+
+pub fn svg(pens: [Pen], puzzle: Puzzle, liquid_name: Str, stop: Seconds) -> Text {
+  require pens.size == puzzle.looks.size
+
+  var inks: List<Html> = [gradient("mystery", puzzle.looks[puzzle.mystery])]
+  for at, look in puzzle.looks { inks.push(gradient("pen-{at + 1}", look)) }
+
+  rows = List.filled_by(pens.size.ceil_div(pens_per_row), row => strip_row(pens, puzzle, row))
+  questions_top = heading_height + rows.size * row_height
+  page_height = questions_top + questions_height
+  page: Html = """
+    <svg xmlns="http://www.w3.org/2000/svg" width="{page_width}mm" height="{page_height}mm"
+      viewBox="0 0 {page_width} {page_height}" font-family="Helvetica, Arial, sans-serif"
+      font-size="3.8" fill="#222">
+    <defs>{inks}</defs>
+    <rect width="{page_width}" height="{page_height}" fill="white"/>
+    {heading(liquid_name, stop)}
+    {rows}
+    <g transform="translate(0 {questions_top})">{questions()}</g>
+    </svg>
+
+    """
+  page.xml()
+}
+
+fn heading(liquid_name: Str, stop: Seconds) -> Html {
+  """
+    <text x="12" y="20" font-size="7.5" font-weight="bold">Which pen wrote the note?</text>
+    <text x="132" y="20">Name</text>{rule(144, 198, 20)}
+    <text x="12" y="29">A line of each ink was drawn at 0 mm, and a liquid climbed the paper to the dashed line.</text>
+    <text x="12" y="35">The mystery ink came from one of the numbered pens.</text>
+    <text x="12" y="41"><tspan font-weight="bold">Time:</tspan> {report.clock(stop)}<tspan dx="8"
+      font-weight="bold">Liquid:</tspan> {unicode.truncate(liquid_name, 60)}</text>
+    """
+}
+
+// Draws a line to write on.
+fn rule(left: Int, right: Int, y: Int) -> Html {
+  "<line x1='{left}' y1='{y}' x2='{right}' y2='{y}' stroke='#888' stroke-width='0.2'/>"
+}
+
+// Returns how far down its row the bottom of a cell is.
+fn y_of(cell: Int) -> F64 { F64(surface) - F64(cell) / F64(cells_per_mm) }
+
+// The colors of a strip's wet cells, from the bottom up.
+fn gradient(id: Str, look: Look) -> Html {
+  var stops = List<Html>()
+  for cell, color in look.cells[..look.edge] {
+    offset = (F64(cell) + 0.5) / F64(look.edge)
+    stops.push("<stop offset='{offset.to_fixed(4)}' stop-color='{hex(color)}'/>")
+  }
+
+  "<linearGradient id='{id}' x1='0' y1='1' x2='0' y2='0'>{stops}</linearGradient>\n"
+}
+
+fn hex(color: Rgb) -> Text { "#{color.red.hex(2)}{color.green.hex(2)}{color.blue.hex(2)}" }
+
+// Every row starts with the ruler and the mystery strip, so that they're beside each pen.
+fn strip_row(pens: [Pen], puzzle: Puzzle, row: Size) -> Html {
+  var strips: List<Html> = [
+    paper(mystery_x, "mystery", puzzle.looks[puzzle.mystery].edge, "?", "Mystery ink"),
+  ]
+  first = row * pens_per_row
+  for at in first..min(first + pens_per_row, pens.size) {
+    middle = first_pen_x + (at - first) * lane_width
+    strips.push(paper(middle, "pen-{at + 1}", puzzle.looks[at].edge, "{at + 1}", pens[at].name))
+  }
+
+  """
+    <g transform="translate(0 {heading_height + row * row_height})">
+    <rect x="{mystery_x - 11}" y="-3" width="22" height="{surface + 13}" rx="2" fill="#e9edf2"/>
+    {ruler()}
+    {strips}
+    </g>
+
+    """
+}
+
+fn ruler() -> Html {
+  var marks = List<Html>()
+  for height in 0..=100 {
+    y = y_of(ink_line + height * cells_per_mm)
+    length = if height % 10 == 0 { 3 } else if height % 5 == 0 { 2 } else { 1 }
+    marks.push("<line x1='{ruler_x - length}' y1='{y}' x2='{ruler_x}' y2='{y}' stroke='#222'/>")
+    if height % 10 == 0 {
+      marks.push("<text x='{ruler_x - 4}' y='{y + 1.0}'>{height}</text>")
+    }
+  }
+
+  """
+    <g font-size="2.8" text-anchor="end" stroke-width="0.15"><text x="{ruler_x}" y="4">mm</text>{marks}</g>
+    """
+}
+
+// Draws one strip, whose ink is the gradient `ink`. The ink's shape ends at the wet edge.
+fn paper(middle: Int, ink: Str, edge: Size, mark: Str, name: Str) -> Html {
+  (left, right) = (middle - paper_width / 2, middle + paper_width / 2)
+  (edge_y, start_y) = (y_of(edge), y_of(ink_line))
+  var lines = List<Html>()
+  for at, line in label(name) {
+    lines.push("<text x='{middle}' y='{surface + 6 + at * 4}' font-size='3.2'>{line}</text>")
+  }
+
+  """
+    <g text-anchor="middle">
+    <rect x="{left}" width="{paper_width}" height="{surface + 1}" fill="white" stroke="#999" stroke-width="0.2"/>
+    <rect x="{left + 2}" y="{edge_y}" width="{paper_width - 4}" height="{F64(surface) - edge_y}" fill="url(#{ink})"/>
+    <line x1="{left}" y1="{start_y}" x2="{right}" y2="{start_y}" stroke="#666" stroke-width="0.15"/>
+    <line x1="{left}" y1="{edge_y}" x2="{right}" y2="{edge_y}" stroke="#666" stroke-width="0.25" stroke-dasharray="1 0.7"/>
+    <text x="{middle}" y="6" font-size="5" font-weight="bold">{mark}</text>{lines}
+    </g>
+
+    """
+}
+
+// Fits a pen's name into three lines under its strip.
+fn label(name: Str) -> List<Text> {
+  var lines = wrapping.at_spaces(name, F64(label_columns), word => F64(unicode.display_width(word)))
+  if lines.size > 3 { lines = [lines[0], lines[1], lines[2..].join(" ")] }
+  lines.map(line => unicode.truncate(line, label_columns))
+}
+
+fn questions() -> Html {
+  var blanks = List<Html>()
+  for y in 30..=54 by 8 {
+    blanks.append([rule(18, 70, y), rule(78, 126, y), rule(134, 198, y)])
+  }
+
+  """
+    <text x="12" y="3">1. How high did the wet edge climb?</text>{rule(76, 96, 3)}<text x="98" y="3">mm</text>
+    <text x="12" y="13">2. Measure to the middle of each band that you can see on the mystery strip.</text>
+    <g font-size="3.3" font-weight="bold">
+    <text x="18" y="21">Color</text><text x="78" y="21">Height in mm</text>
+    <text x="134" y="21">Rf = height ÷ wet edge's height</text>
+    </g>
+    {blanks}
+    <text x="12" y="66">3. Which color clings to the paper most?</text>{rule(84, 126, 66)}
+    <text x="12" y="77">4. The mystery ink came from pen number</text>{rule(86, 100, 77)}
+    <text x="102" y="77">because</text>{rule(119, 198, 77)}{rule(18, 198, 86)}
+    """
+}

@@ -1,0 +1,48 @@
+import ./helpers { lab_of, look_of }
+
+const recipes: List<Str> = [
+  "1 part magenta",
+  "1 part cyan",
+  "1 part green",
+  "1 part soot",
+  "1 part yellow",
+  "1 part quick magenta",
+  "1 part cyan, 1 part yellow",
+]
+
+fn sheet(pens: Size, mystery: Size, name: Str = "Biro") -> Text {
+  looks = recipes[..pens].map(recipe => look_of(recipe, 150))
+  puzzle = Puzzle.about(looks, mystery) else panic("these pens can be told apart")
+  svg(lab_of(recipes[..pens]).pens.map(pen => Pen { ..pen, name }), puzzle, name, 150)
+}
+
+test "only the mystery strip's own colors depend on the answer" {
+  (first, second) = (sheet(3, 0), sheet(3, 2))
+  (first_ink, second_ink) = (helpers.ink_of(first, "mystery"), helpers.ink_of(second, "mystery"))
+  expect first_ink == helpers.ink_of(first, "pen-1")
+  expect second_ink == helpers.ink_of(second, "pen-3")
+  expect first_ink != second_ink
+  expect first.replace("mystery' {first_ink}", "") == second.replace("mystery' {second_ink}", "")
+}
+
+test "each strip's ink ends at the wet edge, life size" {
+  // After 2:30 of 10 minutes, 55.5 mm of paper is wet.
+  for id in ["mystery", "pen-1", "pen-2"] {
+    expect sheet(2, 0).contains("y=\"62.5\" width=\"12\" height=\"55.5\" fill=\"url(#{id})\"")
+  }
+}
+
+test "six pens fit on an A4 page, and a seventh starts a row with the mystery beside it" {
+  expect sheet(6, 0).contains(`width="210mm" height="297mm"`)
+  expect sheet(6, 0).count("url(#mystery)") == 1
+  expect sheet(7, 0).count("url(#mystery)") == 2
+  expect sheet(7, 0).count("url(#pen-") == 7
+}
+
+test "a name can't add markup" {
+  text = sheet(2, 0, "<b>R&D</b>")
+  expect text.contains("&lt;b&gt;R&amp;D") and not text.contains("<b>")
+}
+
+expect label("Mr Okafor's very best fountain pen from the staff room")
+  == ["Mr Okafor's", "very best", "fountain pen…"]
