@@ -41,6 +41,7 @@ fn find_pen(listed: Lab, name: Str) -> Size {
 fn save(rehearsal: Rehearsal, key: Str, folder: Path) {
   sheet: Path = "{folder}/worksheet.svg"
   io.make_folders(folder)
+  _lock = io.lock("{folder}/")
   io.remove(sheet)
   save_frames(rehearsal, "{folder}/frames")
   io.save("{folder}/answer-key.txt", key)
