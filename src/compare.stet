@@ -7,7 +7,7 @@ import ./trace { cells_per_mm }
 const least_change = 50
 
 // Two real strips never line up exactly, so a color matches one that's this many cells away.
-const slack = 1 * cells_per_mm
+const slack = 2 * cells_per_mm
 
 // Two strips can be told apart if they differ by this many points. That takes about 6 mm in which
 // the change of color is three times the least, or a shorter stretch with a stronger change.
@@ -54,11 +54,13 @@ fn mismatch(own: Look, cell: Size, other: Look) -> Int {
   closest
 }
 
+// Oklab understates how far a vivid, light color such as cyan is from white paper, so its two color
+// axes count double.
 fn distance(a: Shade, b: Shade) -> Int {
   claim if a == b { result == 0 }
 
   lightness = Int(a.lightness) - b.lightness
-  red = Int(a.green_to_red) - b.green_to_red
-  yellow = Int(a.blue_to_yellow) - b.blue_to_yellow
+  red = 2 * (Int(a.green_to_red) - b.green_to_red)
+  yellow = 2 * (Int(a.blue_to_yellow) - b.blue_to_yellow)
   (lightness * lightness + red * red + yellow * yellow).isqrt()
 }

@@ -20,6 +20,14 @@ test "different recipes that look the same aren't told apart" {
   expect not is_told_apart("1 part magenta", "1000 parts magenta, 1 part green")
 }
 
+test "a thin, vivid band of a light color shows against blank paper" {
+  expect is_told_apart("1 part aqua", "1 part filler", 30)
+}
+
+test "a band that's only 3 mm higher isn't enough" {
+  expect not is_told_apart("1 part magenta", "1 part nudged magenta")
+}
+
 test "black inks are only told apart once they have separated" {
   first = "1 part cyan, 1 part magenta, 1 part yellow"
   second = "1 part cyan, 1 part quick magenta, 1 part yellow"

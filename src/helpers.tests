@@ -10,6 +10,8 @@ const shelf = """
   dye Filler: white, 50% in water
   dye Magenta's double: #e23292, 51% in water
   dye Quick magenta: #e03090, 30% in water
+  dye Nudged magenta: #e03090, 47% in water
+  dye Aqua: cyan, 0% in water
   dye Green: #20a868, 50% in water
   dye Soot: #383838, 100% in water
   """

@@ -32,7 +32,7 @@ test "the report gives the trial, each pen's bands, and the mystery" with scenar
     The best stop in each liquid, within 20 minutes. It takes 25 points to tell two strips apart.
 
     Liquid  Stop  Distinct pens  Distinct pairs     Weakest
-    Water   2:00         1 of 3          2 of 3  200 points
+    Water   2:00         1 of 3          2 of 3  244 points
 
     Use Water, and stop at 2:00, when the wet edge is 100 mm above the ink line.
 
@@ -42,7 +42,7 @@ test "the report gives the trial, each pen's bands, and the mystery" with scenar
     2. Second can't be told from First (0 points).
        Pink  1,000,000 units  49 mm  Rf 0.49
 
-    3. Odd one is most like Second (200 points).
+    3. Odd one is most like Second (244 points).
        Soot  1,000,000 units  0 mm  Rf 0.00
 
     The mystery is pen 3, Odd one.
@@ -55,7 +55,7 @@ test "the report gives the trial, each pen's bands, and the mystery" with scenar
 
 test "the example's pens are clearest in salt water, if there's time" with scenarios {
   with_labs(() => {
-    expect run_command("black out").stdout.contains("Use Salt water, and stop at 7:30,")
+    expect run_command("black out").stdout.contains("Use Salt water, and stop at 15:00,")
     expect run_command("black out --minutes 2").stdout.contains("Use Salt water, and stop at 2:00,")
   })
 }

@@ -28,8 +28,11 @@ test "the best liquid depends on how long the class can wait" {
   expect pick(three_liquids, 40).0 == 2
 }
 
-test "a liquid can be so slow that the bands blur before they part" {
-  expect pick(three_liquids.replace("40 minutes", "400 minutes"), 400).0 == 1
+test "of two liquids that part the dyes equally, the slow one blurs them and loses" {
+  trials = try_all(lab.parse(three_liquids.replace("60% in syrup", "50% in syrup")), 40)
+  (brine, syrup) = (clearest(trials), clearest(trials.filter(trial => trial.liquid == 2)))
+  expect brine.liquid == 1
+  expect syrup.score.weakest_points < brine.score.weakest_points
 }
 
 test "a pale band is stopped before it washes out" {
