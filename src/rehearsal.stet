@@ -19,6 +19,8 @@ pub data Rehearsal {
 pub fn rehearse(lab: Lab, time_limit: Minutes, wanted: Size?) -> Rehearsal {
   claim result.trials.has(result.best) and result.best.stop <= time_limit * 60
 
+  claim every other in result.trials { not trial.is_better(other, result.best) }
+
   // The puzzle is judged on the strips of the trial that she's told to run.
   claim if result.puzzle is some(made) { made.looks == result.looks }
 

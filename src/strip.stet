@@ -54,6 +54,11 @@ pub type Strip {
   // Every dye's layers end at the wet edge.
   claim every band in @bands { band.trace.edge() == @edge }
 
+// Counts each dye, cell by cell.
+spec fn Strip.amounts(self) -> [Int] {
+  @bands.map(band => band.trace.wet.sum() + band.trace.fixed.sum())
+}
+
 // Returns a strip that has just been stood in a liquid. `pen` and `liquid` are positions in `lab`.
 pub fn Strip.new(lab: Lab, pen: Size, liquid: Size) -> Strip {
   recipe = lab.pens[pen].recipe
@@ -72,11 +77,15 @@ pub fn Strip.run_until(edit self, stop: Seconds) {
   require stop >= @seconds
   claim @seconds == stop
 
+  // No dye turns into another.
+  claim @amounts() == (old self).amounts()
+
   while @seconds < stop { @tick() }
 }
 
 fn Strip.tick(edit self) {
   claim @seconds == old @seconds + 1
+  claim @amounts() == (old self).amounts()
 
   @seconds += 1
   cells = Size(edge_at(@minutes, @seconds) - @edge)

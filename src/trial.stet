@@ -91,7 +91,7 @@ fn Trial.rank(self) -> (Int, Int, Int, Int, Int) {
   (score.distinct_pens, score.distinct_pairs, score.weakest_points, score.total_points, -@stop)
 }
 
-spec fn is_better(a: Trial, b: Trial) -> Bool {
+pub spec fn is_better(a: Trial, b: Trial) -> Bool {
   (x, y) = (a.score, b.score)
   if x.distinct_pens != y.distinct_pens { return x.distinct_pens > y.distinct_pens }
   if x.distinct_pairs != y.distinct_pairs { return x.distinct_pairs > y.distinct_pairs }

@@ -1,0 +1,53 @@
+// There are few choices, so that twins, ties and invisible inks come up often.
+table Hue | text: Str {
+  red     | "red"
+  blue    | "blue"
+  white   | "white"
+}
+
+table Hold  | percent: Int {
+  loose     | 0
+  half      | 50
+  near_half | 51
+  fast      | 100
+}
+
+data SampleDye { hue: Hue, in_water: Hold, in_oil: Hold }
+data SamplePen { main: SampleDye, extra: SampleDye?, parts: lab.Parts }
+
+fn sample_lab(pens: [SamplePen]) -> Lab {
+  var text = "liquid Water: 1 minute\nliquid Oil: 3 minutes\n"
+  for at, pen in pens {
+    text.add("pen {at}: {pen.parts} parts main {at}")
+    if pen.extra is some(dye) {
+      text.add(", 1 part extra {at}\n{dye_line("extra {at}", dye)}")
+    }
+
+    text.add("\n{dye_line("main {at}", pen.main)}\n")
+  }
+
+  lab.parse(text)
+}
+
+fn dye_line(name: Str, dye: SampleDye) -> Text {
+  "dye {name}: {dye.hue.text}, {dye.in_water.percent}% in water, {dye.in_oil.percent}% in oil"
+}
+
+test "there's a mystery whenever any trial allows one, and it has no twin" (pens: [SamplePen; 3]) {
+  rehearsal = rehearse(sample_lab(pens), 2, none)
+
+  // This runs each trial afresh, and asks the puzzle's own rule, not the trial's score.
+  var most_fair = 0
+  for (liquid, stop) in [(0, 30), (0, 60), (1, 30), (1, 60), (1, 90), (1, 120)] {
+    var strips = trial.start(rehearsal.lab, liquid)
+    looks = trial.looks_at(edit strips, stop)
+    most_fair = max(most_fair, [0, 1, 2].count(pen => Puzzle.about(looks, pen) is not none))
+    if (liquid, stop) == (rehearsal.best.liquid, rehearsal.best.stop) {
+      expect looks == rehearsal.looks
+    }
+  }
+
+  expect rehearsal.best.score.distinct_pens == most_fair
+  expect (rehearsal.puzzle is not none) == (most_fair > 0)
+  if rehearsal.puzzle is some(made) { expect pens.count(pen => pen == pens[made.mystery]) == 1 }
+}
