@@ -64,7 +64,8 @@ fn verdict(rehearsal: Rehearsal, pen: Size) -> Text {
 fn bands(strip: Strip) -> Text {
   var rows = List<List<Text>>()
   for band in strip.bands.sorted_by(listed => Int(listed.trace.cling)) {
-    var row: List<Text> = [" ", band.dye, "{band.trace.units.with_commas()} units"]
+    noun = if band.trace.units == 1 { "unit" } else { "units" }
+    var row: List<Text> = [" ", band.dye, "{band.trace.units.with_commas()} {noun}"]
     if band.trace.height_mm() is some(height) {
       // Drift can leave the middle of a band that hardly climbs a hair below the line.
       shown = max(height, 0.0)

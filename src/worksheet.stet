@@ -125,7 +125,7 @@ fn paper(middle: Int, ink: Str, edge: Size, mark: Str, name: Str) -> Html {
   (edge_y, start_y) = (y_of(edge), y_of(ink_line))
   var lines = List<Html>()
   for at, line in label(name) {
-    lines.push("<text x='{middle}' y='{surface + 6 + at * 4}' font-size='3.2'>{line}</text>")
+    lines.push("<text x='{middle}' y='{surface + 6 + at * 4}' font-size='2.9'>{line}</text>")
   }
 
   """
