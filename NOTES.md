@@ -21,3 +21,20 @@ The brief leaves these open. Each has the answer that the program gives today.
    those fit in the time that I have.
 5. The worksheet's mystery strip is that of the pen that the answer key names, and the worksheet
    doesn't give the answer away.
+
+## Other rules that a user would notice
+- A liquid's time and `--minutes` are from 1 to 1,440, and a dye's parts from 1 to 1,000,000. A dye
+  with less than a millionth of a pen may get no units.
+- A lab file's lines may come in any order. Names match whatever their case and spacing, and can't
+  have a comma or a colon. A comment takes a whole line.
+- A trial stops when the liquid is 10 cm above the ink line, at the latest. If two liquids tie in
+  everything, the one that's listed first wins.
+- `--mystery` doesn't change which trial is picked. A pen that can't be told apart in that trial is
+  refused, even if another trial would show it.
+- The same lab and options always give the same files, and so the same mystery.
+- A run replaces the frames and the key in its folder, and removes the old worksheet even if it makes
+  no new one. Runs that save in the same folder take turns.
+- The frames don't show the mystery strip, so they can be played to the class.
+- The frames' labels have only Latin capitals, digits and common punctuation, and show a box for
+  anything else. Long names are cut short in the pictures, where each pen also has its number.
+- With more than six pens, the worksheet is one longer page, with the mystery repeated in each row.
