@@ -59,7 +59,8 @@ Proved, for any lab:
   there. Drawing the frames and the worksheet from them is only tested.
 - The mystery pen differs by at least 25 points from every other pen and from blank paper. Whatever
   the points say, each other pen has a plainly different color from it at some height. A pen is
-  refused only if it falls short of those 25 points.
+  refused only if it falls short of those 25 points. That the strips which are judged are those of
+  the picked trial is only tested.
 - No trial that was tried has a better score than the one picked, which stops within your time.
   That every liquid and half minute is tried, and the scoring itself, are only tested.
 

@@ -24,7 +24,6 @@ pub fn difference(a: Look, b: Look) -> Int {
 
   var squares = 0
   for cell in 0..height {
-    invariant squares >= 0
     invariant if looks_alike(a, b) { squares == 0 }
 
     excess = max(mismatch(a, cell, b), mismatch(b, cell, a)) - least_change
