@@ -25,7 +25,12 @@ pub fn lab_of(recipes: [Str]) -> Lab {
 
 // Returns a recipe's strip after `seconds` in water.
 pub fn look_of(recipe: Str, seconds: Seconds = 600) -> Look {
-  var climbing = Strip(lab_of([recipe, recipe]), 0, 0)
+  look_afresh(lab_of([recipe, recipe]), 0, 0, seconds)
+}
+
+// Runs one pen up a new strip, without the code that runs the trials.
+pub fn look_afresh(listed: Lab, pen: Size, liquid: Size, seconds: Seconds) -> Look {
+  var climbing = Strip(listed, pen, liquid)
   climbing.run_until(seconds)
   Look.of(climbing)
 }

@@ -1,6 +1,7 @@
 // These tests run the real main on a simulated machine.
 import server/scenarios { CommandResult, read_file, read_file_bytes, run_command }
-import ./helpers { ink_of }
+import ./helpers { ink_of, look_afresh }
+import ./readers { strips_on, words_on }
 
 const black_pens: [u8] = embed "../examples/black-pens.txt"
 
@@ -103,6 +104,25 @@ test "the worksheet's mystery is the pen that the saved key names" with scenario
     sheet = read_file("out/worksheet.svg") else panic("there's no worksheet")
     for pen in 1..=5 {
       expect (ink_of(sheet, "pen-{pen}") == ink_of(sheet, "mystery")) == (pen == number)
+    }
+  })
+}
+
+// The example's best liquid isn't its first, and its best stop isn't the time limit.
+test "the worksheet names the trial in the key, and shows each pen as it is then" with scenarios {
+  listed = lab.parse(black_pens.utf8_lossy())
+  with_labs(() => {
+    key = run_command("black out --mystery rollerball").stdout
+    expect key.contains("Use Salt water, and stop at 15:00, when the wet edge is 96.5 mm above")
+
+    sheet = read_file("out/worksheet.svg") else panic("there's no worksheet")
+    expect words_on(sheet).contains(" Time: 15:00 Liquid: Salt water ")
+
+    strips = strips_on(sheet)
+    expect strips.map(strip => "{strip.mark} {strip.name}")
+      == ["? Mystery ink", "1 Felt tip", "2 Fineliner", "3 Brush pen", "4 Rollerball", "5 Marker"]
+    for at, pen in [3, 0, 1, 2, 3, 4] {
+      expect strips[at].shows(look_afresh(listed, pen, 1, 900)) and strips[at].dashed_line == 96.5
     }
   })
 }

@@ -1,4 +1,5 @@
 import ./helpers { lab_of, look_of }
+import ./readers { strips_on }
 
 const recipes: List<Str> = [
   "1 part magenta",
@@ -23,6 +24,21 @@ test "only the mystery strip's own colors depend on the answer" {
   expect second_ink == helpers.ink_of(second, "pen-3")
   expect first_ink != second_ink
   expect first.replace("mystery' {first_ink}", "") == second.replace("mystery' {second_ink}", "")
+}
+
+test "in every row, each strip has its own pen's number, name and colors" {
+  mystery = each(0, 3, 6)
+  looks = recipes.map(recipe => look_of(recipe, 150))
+  puzzle = Puzzle.about(looks, mystery) else panic("these pens can be told apart")
+  strips = strips_on(svg(lab_of(recipes).pens, puzzle, "Water", 150))
+  expect strips.map(strip => strip.mark) == ["?", "1", "2", "3", "4", "5", "6", "?", "7"]
+  for strip in strips {
+    if strip.mark.to_int() is some(number) {
+      expect strip.name == "Pen {number}" and strip.shows(looks[number - 1])
+    } else {
+      expect strip.name == "Mystery ink" and strip.shows(looks[mystery])
+    }
+  }
 }
 
 test "each strip's ink ends at the wet edge, life size" {

@@ -1,0 +1,84 @@
+// Reads the program's files back as a person would, without the code that wrote them.
+import html
+import ./look { Look, Rgb }
+
+// One strip on a worksheet. Heights are in millimeters above its pencil line.
+pub data PrintedStrip {
+  mark: Text = "",  // The number at its top.
+  name: Text = "",  // The words under it.
+  ink: List<Rgb> = [],
+  ink_heights: List<F64> = [],
+  ink_top: F64 = 0.0,
+  dashed_line: F64 = 0.0,
+}
+
+fn attribute(tag: html.Tag, name: Str) -> Text {
+  tag.get(name) else panic("a {tag.name} has no {name}")
+}
+
+fn number(tag: html.Tag, name: Str) -> F64 {
+  attribute(tag, name).to_float() else panic("{name} isn't a number")
+}
+
+fn tags_in(source: Str) -> List<html.Tag> {
+  html.tokens(source).filter_map(token => if token is :start(tag) { tag } else { none })
+}
+
+fn texts_in(source: Str) -> List<Text> {
+  html.tokens(source)
+    .filter_map(token => if token is :text(text) { "{text.trim()}" } else { none })
+    .filter(text => not text.is_empty())
+}
+
+// Returns all the words on a worksheet, in order.
+pub fn words_on(svg: Str) -> Text { texts_in(svg).join(" ") }
+
+// Returns a worksheet's strips, row by row from the left.
+pub fn strips_on(svg: Str) -> List<PrintedStrip> {
+  groups = svg.split_text(`<g text-anchor="middle">`).list()
+  groups[1..].map(group => read_strip(svg, group.cut_text("</g>").0))
+}
+
+fn read_strip(svg: Str, group: Str) -> PrintedStrip {
+  [paper, ink, pencil, dashed, ..] = tags_in(group) else panic("a strip has missing parts")
+  (left, width) = (number(paper, "x"), number(paper, "width"))
+  expect number(ink, "x") + number(ink, "width") / 2.0 == left + width / 2.0
+  for tag in tags_in(group) {
+    if tag.name == "text" { expect number(tag, "x") == left + width / 2.0 }
+  }
+
+  zero = number(pencil, "y1")
+  (top, length) = (zero - number(ink, "y"), number(ink, "height"))
+  stops = gradient_stops(svg, attribute(ink, "fill").trim_prefix("url(#").trim_suffix(")"))
+  texts = texts_in(group)
+  PrintedStrip {
+    mark: texts[0],
+    name: texts[1..].join(" "),
+    ink: stops.map(stop => rgb_of(attribute(stop, "stop-color"))),
+    ink_heights: stops.map(stop => top - length + number(stop, "offset") * length),
+    ink_top: top,
+    dashed_line: zero - number(dashed, "y1"),
+  }
+}
+
+fn gradient_stops(svg: Str, id: Str) -> List<html.Tag> {
+  opening = "<linearGradient id='{id}' x1='0' y1='1' x2='0' y2='0'>"
+  [_, rest] = svg.split_text(opening).list() else panic("there isn't one upward ink {id}")
+  tags_in(rest.cut_text("</linearGradient>").0)
+}
+
+fn rgb_of(text: Str) -> Rgb {
+  value = text.trim_prefix("#").parse_digits(16) else panic("{text} isn't a color")
+  Rgb { red: u8(value >> 16), green: u8.wrap(value >> 8), blue: u8.wrap(value) }
+}
+
+// Does the strip have each of the look's colors at its true height, and none above the wet edge?
+// A cell is half a millimeter, and the first starts 10 mm below the pencil line.
+pub fn PrintedStrip.shows(self, look: Look) -> Bool {
+  for cell, height in @ink_heights {
+    if (height - (F64(cell) / 2.0 - 9.75)).abs() > 0.01 { return false }
+  }
+
+  edge = F64(look.edge) / 2.0 - 10.0
+  @ink == look.cells[..look.edge] and @ink_top == edge and @dashed_line == edge
+}
