@@ -94,6 +94,22 @@ test "the frames run from the start to the stop" with scenarios {
   })
 }
 
+test "each frame shows the trial in the key, at the time on its clock" with scenarios {
+  listed = lab.parse(black_pens.utf8_lossy())
+  with_labs(() => {
+    // The mystery isn't used below, so the frames can't give it away.
+    key = run_command(each("black out", "black out --mystery marker")).stdout
+    expect key.contains("Use Salt water, and stop at 15:00,")
+    for number in 0..=60 {
+      now = 15 * number
+      looks = List.filled_by(5, pen => look_afresh(listed, pen, 1, now))
+      expected = frame.draw(listed.pens, looks, "Salt water", now, 900).ppm()
+      is_right = read_file_bytes("out/frames/{number.zero_pad(2)}.ppm") == expected
+      expect (number, is_right) == (number, true)
+    }
+  })
+}
+
 test "the worksheet's mystery is the pen that the saved key names" with scenarios {
   (number, name) = each((2, "Fineliner"), (5, "Marker"))
   with_labs(() => {
