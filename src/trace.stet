@@ -60,6 +60,7 @@ pub fn Trace.units_in(self, cell: Size) -> Int {
 // Runs one second, in which the liquid rises by `cells`.
 pub fn Trace.climb(edit self, cells: Size) {
   claim @units == old @units and @edge() == (old self).edge() + cells
+  claim @cling == old @cling
 
   @settle()
   for _ in 0..cells {
