@@ -16,7 +16,7 @@ pub type Puzzle { pub readonly looks: List<Look>, pub readonly mystery: Size }
     if other != @mystery { not looks_alike(@looks[@mystery], @looks[other]) }
   }
 
-spec fn is_fair(looks: [Look], pen: Int) -> Bool {
+pub spec fn is_fair(looks: [Look], pen: Int) -> Bool {
   0 <= pen < looks.size
     and difference(looks[pen], Look.blank()) >= points_needed
     and every other in 0..looks.size {

@@ -1,28 +1,39 @@
 // The whole experiment: every trial, the clearest one's strips, and the mystery.
 import ./lab { Lab, Minutes }
 import ./look { Look }
-import ./puzzle { Puzzle }
+import ./puzzle { Puzzle, is_fair }
+import ./replay { are_looks_of, are_strips_of }
 import ./strip { Strip }
 import ./trial { Trial }
 
-pub data Rehearsal {
-  lab: Lab,
-  time_limit: Minutes,
-  trials: List<Trial>,
-  best: Trial,
-  strips: List<Strip>,  // One for each pen, at the best trial's stop.
-  looks: List<Look>,
-  puzzle: Puzzle?,
+pub type Rehearsal {
+  pub readonly lab: Lab,
+  pub readonly time_limit: Minutes,
+  pub readonly trials: List<Trial>,
+  pub readonly best: Trial,
+  pub readonly strips: List<Strip>,  // One for each pen, at the best trial's stop.
+  pub readonly looks: List<Look>,
+  pub readonly puzzle: Puzzle?,
 }
+  claim @trials.has(@best) and @best.stop <= @time_limit * 60
+  claim every other in @trials { not trial.is_better(other, @best) }
+  // The puzzle is judged on the strips of the trial that she's told to run.
+  claim are_strips_of(@strips, @lab, @best.liquid, @best.stop)
+  claim are_looks_of(@looks, @lab, @best.liquid, @best.stop)
+  claim if @puzzle is some(made) { made.looks == @looks }
 
 // `wanted` is the pen that the teacher asked to have as the mystery, if she named one.
 pub fn rehearse(lab: Lab, time_limit: Minutes, wanted: Size?) -> Rehearsal {
-  claim result.trials.has(result.best) and result.best.stop <= time_limit * 60
+  claim result.lab == lab and result.time_limit == time_limit
 
-  claim every other in result.trials { not trial.is_better(other, result.best) }
+  // She gets the pen that she named if it's fair, and never another in its place.
+  claim if wanted is some(pen) {
+    if result.puzzle is some(made) { made.mystery == pen } else { not is_fair(result.looks, pen) }
+  }
 
-  // The puzzle is judged on the strips of the trial that she's told to run.
-  claim if result.puzzle is some(made) { made.looks == result.looks }
+  claim if wanted is none and result.puzzle is none {
+    every pen in 0..lab.pens.size { not is_fair(result.looks, pen) }
+  }
 
   trials = trial.try_all(lab, time_limit)
   best = trial.clearest(trials)

@@ -110,7 +110,29 @@ pub fn Strip.run_until(edit self, stop: Seconds) {
   // Each band stays the same dye, in the same liquid.
   claim @minutes == old @minutes and @dyes() == (old self).dyes()
 
-  while @seconds < stop { @tick() }
+  // Stopping to look at a strip doesn't change how it goes on.
+  claim every fresh: Strip {
+    if after(fresh, old @seconds) == old self { after(fresh, stop) == self }
+  }
+
+  while @seconds < stop {
+    invariant every fresh: Strip {
+      if after(fresh, old @seconds) == old self { after(fresh, @seconds) == self }
+    }
+
+    @tick()
+  }
+}
+
+// Returns a strip after that many ticks, or none if one of them would panic.
+pub spec fn after(fresh: Strip, seconds: Int) -> Strip? {
+  if seconds <= 0 { fresh } else { ticked(try after(fresh, seconds - 1)) }
+}
+
+fn ticked(strip: Strip) -> Strip? {
+  var next = copy strip
+  next.tick()
+  next
 }
 
 fn Strip.tick(edit self) {

@@ -2,6 +2,7 @@
 import ./compare { difference, points_needed }
 import ./lab { Lab, Minutes }
 import ./look { Look }
+import ./replay { are_looks_of, are_strips_of }
 import ./strip { Seconds, Strip }
 
 const seconds_between_stops = 30
@@ -19,11 +20,21 @@ pub data Trial { liquid: Size, stop: Seconds, score: Score }
 
 // Returns a strip for each of the lab's pens, all just stood in the same liquid.
 pub fn start(lab: Lab, liquid: Size) -> List<Strip> {
+  claim are_strips_of(result, lab, liquid, 0)
+
   List.filled_by(lab.pens.size, pen => Strip(lab, pen, liquid))
 }
 
 // Runs the strips on until `stop`, and returns how they look then.
 pub fn looks_at(edit strips: [Strip], stop: Seconds) -> List<Look> {
+  claim every lab: Lab {
+    every liquid: Size {
+      if any earlier: Seconds { are_strips_of(old strips, lab, liquid, earlier) } {
+        are_strips_of(strips, lab, liquid, stop) and are_looks_of(result, lab, liquid, stop)
+      }
+    }
+  }
+
   for edit strip in strips { strip.run_until(stop) }
   strips.map(strip => Look.of(strip))
 }
