@@ -15,6 +15,7 @@ pub type Rehearsal {
   pub readonly looks: List<Look>,
   pub readonly puzzle: Puzzle?,
 }
+  claim trial.are_all_trials(@trials, @lab, @time_limit)
   claim @trials.has(@best) and @best.stop <= @time_limit * 60
   claim every other in @trials { not trial.is_better(other, @best) }
   // The puzzle is judged on the strips of the trial that she's told to run.

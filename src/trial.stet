@@ -39,12 +39,42 @@ pub fn looks_at(edit strips: [Strip], stop: Seconds) -> List<Look> {
   strips.map(strip => Look.of(strip))
 }
 
+// A trial may stop at any half minute, until its liquid reaches the top or the time is up.
+pub spec fn is_allowed(lab: Lab, time_limit: Minutes, liquid: Int, stop: Int) -> Bool {
+  0 <= liquid < lab.liquids.size
+    and stop > 0
+    and stop % 30 == 0
+    and stop <= time_limit * 60
+    and stop <= lab.liquids[liquid].minutes * 60
+}
+
+// Is every trial that's allowed in the list, and no other?
+pub spec fn are_all_trials(trials: [Trial], lab: Lab, time_limit: Minutes) -> Bool {
+  (every trial in trials { is_allowed(lab, time_limit, trial.liquid, trial.stop) })
+    and every liquid: Size {
+      every stop: Seconds {
+        if is_allowed(lab, time_limit, liquid, stop) { was_tried(trials, liquid, stop) }
+      }
+    }
+}
+
+spec fn was_tried(trials: [Trial], liquid: Int, stop: Int) -> Bool {
+  any trial in trials { trial.liquid == liquid and trial.stop == stop }
+}
+
 // Tries each liquid at every half minute, until it reaches the top or the time is up.
 pub fn try_all(lab: Lab, time_limit: Minutes) -> List<Trial> {
   claim every trial in result { trial.stop <= time_limit * 60 }
+  claim are_all_trials(result, lab, time_limit)
 
   var trials = List<Trial>()
   for liquid, listed in lab.liquids {
+    invariant every earlier in 0..liquid {
+      every stop: Seconds {
+        if is_allowed(lab, time_limit, earlier, stop) { was_tried(trials, earlier, stop) }
+      }
+    }
+
     var strips = start(lab, liquid)
     last_stop = min(time_limit, listed.minutes) * 60
     for stop in seconds_between_stops..=last_stop by seconds_between_stops {
