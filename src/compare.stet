@@ -17,7 +17,9 @@ pub const points_needed = 25
 // of the square of the change of color beyond the least, in hundredths. The squares make a sharp
 // band count for more than the same dye smeared out, so a strip can be run for too long.
 pub fn difference(a: Look, b: Look) -> Int {
+  claim never panics
   claim result >= 0
+  claim result == (squares_below(a, b, height) / (100 * cells_per_mm)).isqrt()
 
   // Points only come from a plain change of color, at the same height on both strips.
   claim if looks_alike(a, b) { result == 0 }
@@ -25,12 +27,31 @@ pub fn difference(a: Look, b: Look) -> Int {
   var squares = 0
   for cell in 0..height {
     invariant if looks_alike(a, b) { squares == 0 }
+    invariant squares == squares_below(a, b, cell)
 
     excess = max(mismatch(a, cell, b), mismatch(b, cell, a)) - least_change
     if excess > 0 { squares += excess * excess }
   }
 
   (squares / (100 * cells_per_mm)).isqrt()
+}
+
+// The sum that `difference` has reached at a height.
+spec fn squares_below(a: Look, b: Look, cells: Int) -> Int {
+  claim 0 <= result <= max(cells, 0) * (1 << 36)
+
+  if not 0 < cells <= height { return 0 }
+
+  excess = max(mismatch(a, cells - 1, b), mismatch(b, cells - 1, a)) - least_change
+  squares_below(a, b, cells - 1) + if excess > 0 { excess * excess } else { 0 }
+}
+
+// It doesn't matter which of two strips is held up to the other.
+pub proof fn is_symmetric(a: Look, b: Look) {
+  claim difference(a, b) == difference(b, a)
+
+  // Each height adds the same either way.
+  prove every cells in 0..=height { squares_below(a, b, cells) == squares_below(b, a, cells) }
 }
 
 // Is there no height at which the two strips have plainly different colors?

@@ -2,6 +2,7 @@
 import ./compare { difference, points_needed }
 import ./lab { Lab, Minutes }
 import ./look { Look }
+import ./puzzle { is_fair }
 import ./replay { are_looks_of, are_strips_of }
 import ./strip { Seconds, Strip }
 
@@ -85,12 +86,74 @@ pub fn try_all(lab: Lab, time_limit: Minutes) -> List<Trial> {
   trials
 }
 
+// Lists the difference of each pair of strips, once.
+spec fn pair_points(looks: [Look], pens: Int) -> [Int] {
+  if not 0 < pens <= looks.size { return [] }
+  pair_points(looks, pens - 1) + looks[..pens - 1].map(other => difference(looks[pens - 1], other))
+}
+
+// Can this pen be told from each of the first `pens`, apart from itself?
+spec fn is_apart(looks: [Look], pen: Int, pens: Int) -> Bool {
+  0 <= pen < looks.size and pens <= looks.size and every other in 0..pens {
+    if other != pen { difference(looks[pen], looks[other]) >= points_needed }
+  }
+}
+
+// The pens that count are those that the puzzle's own rule allows as the mystery.
+pub spec fn is_score_of(score: Score, looks: [Look]) -> Bool {
+  points = pair_points(looks, looks.size)
+  told_apart = points.filter(pair => pair >= points_needed)
+  score.distinct_pens == range_list(0, looks.size).count(pen => is_fair(looks, pen))
+    and score.distinct_pairs == told_apart.size
+    and score.weakest_points == (told_apart.min() else 0)
+    and score.total_points == points.sum()
+}
+
 fn score_of(looks: [Look]) -> Score {
+  claim is_score_of(result, looks)
+
   blank = Look.blank()
   var is_distinct = looks.map(look => difference(look, blank) >= points_needed)
   var told_apart = List<Int>(), total_points = 0
   for first in 0..looks.size {
+    invariant total_points == pair_points(looks, first).sum()
+    invariant told_apart == pair_points(looks, first).filter(pair => pair >= points_needed)
+    invariant is_distinct.size == looks.size
+    invariant every pen in 0..looks.size {
+      is_distinct[pen]
+        == (difference(looks[pen], blank) >= points_needed
+          and (pen >= first or is_apart(looks, pen, first)))
+    }
+
     for second in 0..first {
+      invariant total_points
+        == pair_points(looks, first).sum()
+          + looks[..second].map(other => difference(looks[first], other)).sum()
+      invariant told_apart
+        == pair_points(looks, first).filter(pair => pair >= points_needed)
+          + looks[..second]
+            .map(other => difference(looks[first], other))
+            .filter(pair => pair >= points_needed)
+      invariant is_distinct.size == looks.size
+      invariant every pen in 0..looks.size {
+        is_distinct[pen]
+          == (difference(looks[pen], blank) >= points_needed
+            and is_apart(
+              looks,
+              pen,
+              if pen < second {
+                first + 1
+              } else if pen < first {
+                first
+              } else if pen == first {
+                second
+              } else {
+                0
+              },
+            ))
+      }
+
+      proof compare.is_symmetric(looks[first], looks[second])
       points = difference(looks[first], looks[second])
       total_points += points
       if points >= points_needed {
