@@ -3,7 +3,7 @@ import ./lab { Lab, Minutes }
 import ./look { Look }
 import ./puzzle { Puzzle, is_fair }
 import ./replay { are_looks_of, are_strips_of }
-import ./strip { Strip }
+import ./strip { Seconds, Strip }
 import ./trial { Trial }
 
 pub type Rehearsal {
@@ -16,6 +16,7 @@ pub type Rehearsal {
   pub readonly puzzle: Puzzle?,
 }
   claim trial.are_all_trials(@trials, @lab, @time_limit)
+  claim every tried in @trials { trial.has_own_score(tried, @lab) }
   claim @trials.has(@best) and @best.stop <= @time_limit * 60
   claim every other in @trials { not trial.is_better(other, @best) }
   // The puzzle is judged on the strips of the trial that she's told to run.
@@ -36,12 +37,38 @@ pub fn rehearse(lab: Lab, time_limit: Minutes, wanted: Size?) -> Rehearsal {
     every pen in 0..lab.pens.size { not is_fair(result.looks, pen) }
   }
 
+  // She's never left with no mystery when some other liquid or stop would have given her one.
+  claim if wanted is none and result.puzzle is none {
+    every liquid: Size {
+      every stop: Seconds {
+        if trial.is_allowed(lab, time_limit, liquid, stop) {
+          every looks: List<Look> {
+            if are_looks_of(looks, lab, liquid, stop) {
+              every pen in 0..looks.size { not is_fair(looks, pen) }
+            }
+          }
+        }
+      }
+    }
+  }
+
   trials = trial.try_all(lab, time_limit)
   best = trial.clearest(trials)
   var strips = trial.start(lab, best.liquid)
   looks = trial.looks_at(edit strips, best.stop)
   mystery = wanted else puzzle.hardest_fair_pen(looks)
   made = if mystery is some(pen) { Puzzle.about(looks, pen) } else { none }
+  proof trial.counts_fair_pens(best, lab, looks)
+  prove every tried in trials {
+    every others: List<Look> {
+      if are_looks_of(others, lab, tried.liquid, tried.stop) {
+        (tried.score.distinct_pens > 0) == any pen in 0..others.size { is_fair(others, pen) }
+      }
+    }
+  } by {
+    trial.counts_fair_pens(tried, lab, others)
+  }
+
   Rehearsal { lab, time_limit, trials, best, strips, looks, puzzle: made }
 }
 

@@ -59,6 +59,13 @@ pub spec fn are_all_trials(trials: [Trial], lab: Lab, time_limit: Minutes) -> Bo
     }
 }
 
+// Is the score that of the strips in this trial's own liquid, at its own stop?
+pub spec fn has_own_score(trial: Trial, lab: Lab) -> Bool {
+  any looks: List<Look> {
+    are_looks_of(looks, lab, trial.liquid, trial.stop) and is_score_of(trial.score, looks)
+  }
+}
+
 spec fn was_tried(trials: [Trial], liquid: Int, stop: Int) -> Bool {
   any trial in trials { trial.liquid == liquid and trial.stop == stop }
 }
@@ -67,9 +74,11 @@ spec fn was_tried(trials: [Trial], liquid: Int, stop: Int) -> Bool {
 pub fn try_all(lab: Lab, time_limit: Minutes) -> List<Trial> {
   claim every trial in result { trial.stop <= time_limit * 60 }
   claim are_all_trials(result, lab, time_limit)
+  claim every trial in result { has_own_score(trial, lab) }
 
   var trials = List<Trial>()
   for liquid, listed in lab.liquids {
+    invariant every trial in trials { has_own_score(trial, lab) }
     invariant every earlier in 0..liquid {
       every stop: Seconds {
         if is_allowed(lab, time_limit, earlier, stop) { was_tried(trials, earlier, stop) }
@@ -79,7 +88,12 @@ pub fn try_all(lab: Lab, time_limit: Minutes) -> List<Trial> {
     var strips = start(lab, liquid)
     last_stop = min(time_limit, listed.minutes) * 60
     for stop in seconds_between_stops..=last_stop by seconds_between_stops {
-      trials.push(Trial { liquid, stop, score: score_of(looks_at(edit strips, stop)) })
+      invariant every trial in trials { has_own_score(trial, lab) }
+      invariant are_strips_of(strips, lab, liquid, stop - seconds_between_stops)
+
+      looks = looks_at(edit strips, stop)
+      prove are_looks_of(looks, lab, liquid, stop)
+      trials.push(Trial { liquid, stop, score: score_of(looks) })
     }
   }
 
@@ -92,21 +106,44 @@ spec fn pair_points(looks: [Look], pens: Int) -> [Int] {
   pair_points(looks, pens - 1) + looks[..pens - 1].map(other => difference(looks[pens - 1], other))
 }
 
-// Can this pen be told from each of the first `pens`, apart from itself?
-spec fn is_apart(looks: [Look], pen: Int, pens: Int) -> Bool {
-  0 <= pen < looks.size and pens <= looks.size and every other in 0..pens {
-    if other != pen { difference(looks[pen], looks[other]) >= points_needed }
-  }
-}
-
 // The pens that count are those that the puzzle's own rule allows as the mystery.
 pub spec fn is_score_of(score: Score, looks: [Look]) -> Bool {
   points = pair_points(looks, looks.size)
   told_apart = points.filter(pair => pair >= points_needed)
   score.distinct_pens == range_list(0, looks.size).count(pen => is_fair(looks, pen))
     and score.distinct_pairs == told_apart.size
-    and score.weakest_points == (told_apart.min() else 0)
+    and is_least(score.weakest_points, told_apart)
     and score.total_points == points.sum()
+}
+
+spec fn is_least(least: Int, points: [Int]) -> Bool {
+  if points.size == 0 { return least == 0 }
+  (any pair in points { pair == least }) and every pair in points { least <= pair }
+}
+
+// Having a fair pen is the same as scoring for one.
+pub proof fn counts_fair_pens(trial: Trial, lab: Lab, looks: [Look]) {
+  require has_own_score(trial, lab), are_looks_of(looks, lab, trial.liquid, trial.stop)
+  claim (trial.score.distinct_pens > 0) == any pen in 0..looks.size { is_fair(looks, pen) }
+
+  prove every other: List<Look> {
+    if are_looks_of(other, lab, trial.liquid, trial.stop) { other == looks }
+  }
+
+  prove is_score_of(trial.score, looks)
+}
+
+// Can this pen be told from blank paper, and from its partner in each pair that `score_of` compares
+// before it gets to `first` and `second`?
+spec fn is_distinct_so_far(looks: [Look], pen: Int, first: Int, second: Int) -> Bool {
+  0 <= pen < looks.size
+    and difference(looks[pen], Look.blank()) >= points_needed
+    and every other in 0..looks.size {
+      (high, low) = (max(pen, other), min(pen, other))
+      if other != pen and (high < first or (high == first and low < second)) {
+        difference(looks[pen], looks[other]) >= points_needed
+      }
+    }
 }
 
 fn score_of(looks: [Look]) -> Score {
@@ -120,37 +157,17 @@ fn score_of(looks: [Look]) -> Score {
     invariant told_apart == pair_points(looks, first).filter(pair => pair >= points_needed)
     invariant is_distinct.size == looks.size
     invariant every pen in 0..looks.size {
-      is_distinct[pen]
-        == (difference(looks[pen], blank) >= points_needed
-          and (pen >= first or is_apart(looks, pen, first)))
+      is_distinct[pen] == is_distinct_so_far(looks, pen, first, 0)
     }
 
+    spec row = looks.map(other => difference(looks[first], other))
     for second in 0..first {
-      invariant total_points
-        == pair_points(looks, first).sum()
-          + looks[..second].map(other => difference(looks[first], other)).sum()
+      invariant total_points == pair_points(looks, first).sum() + row[..second].sum()
       invariant told_apart
-        == pair_points(looks, first).filter(pair => pair >= points_needed)
-          + looks[..second]
-            .map(other => difference(looks[first], other))
-            .filter(pair => pair >= points_needed)
+        == (pair_points(looks, first) + row[..second]).filter(pair => pair >= points_needed)
       invariant is_distinct.size == looks.size
       invariant every pen in 0..looks.size {
-        is_distinct[pen]
-          == (difference(looks[pen], blank) >= points_needed
-            and is_apart(
-              looks,
-              pen,
-              if pen < second {
-                first + 1
-              } else if pen < first {
-                first
-              } else if pen == first {
-                second
-              } else {
-                0
-              },
-            ))
+        is_distinct[pen] == is_distinct_so_far(looks, pen, first, second)
       }
 
       proof compare.is_symmetric(looks[first], looks[second])
@@ -165,6 +182,8 @@ fn score_of(looks: [Look]) -> Score {
     }
   }
 
+  // Saying this keeps the proof quick.
+  prove every pen in 0..looks.size { is_distinct[pen] == is_fair(looks, pen) }
   Score {
     distinct_pens: is_distinct.count(flag => flag),
     distinct_pairs: told_apart.size,
