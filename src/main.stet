@@ -5,7 +5,9 @@ import system
 import ./frame
 import ./lab { Lab, Minutes }
 import ./rehearsal { Rehearsal, rehearse }
+import ./replay { are_looks_of, are_strips_of }
 import ./report
+import ./strip { Seconds }
 import ./trial
 import ./worksheet
 
@@ -19,6 +21,11 @@ data Options {
 }
 
 Options is cli.Cli { lab as "LAB", out as "OUT", mystery as "--mystery PEN" }
+
+// Every picture goes through the function whose claims say what it shows.
+claim never uses frame.draw except [save_frames]
+claim never uses worksheet.svg except [save]
+claim never uses save_frames except [save]
 
 // The ways that a run can fail. Each one holds the message for the user.
 type Failure = no_mystery(Text) | bad_input(Text) | write_failed(Text)
@@ -39,6 +46,30 @@ fn find_pen(listed: Lab, name: Str) -> Size {
 // An earlier run's worksheet goes first, and the new one is saved last, so that a worksheet is
 // never left beside another run's answer key.
 fn save(rehearsal: Rehearsal, key: Str, folder: Path) {
+  proved require key == report.text(rehearsal)
+
+  // The worksheet is given the puzzle that the key answers, and the trial that it was judged on.
+  claim before worksheet.svg(pens, puzzle, liquid_name, stop) {
+    pens == rehearsal.lab.pens
+      and rehearsal.puzzle == puzzle
+      and liquid_name == rehearsal.lab.liquids[rehearsal.best.liquid].name
+      and stop == rehearsal.best.stop
+  }
+
+  claim before save_frames(shown, _) { shown == rehearsal }
+
+  // A worksheet is only made once its frames and its key are saved, and is made if there's a
+  // puzzle.
+  claim before worksheet.svg(_, _, _, _) {
+    save_frames returned _ and last io.save(_, bytes, _) returned _ and bytes == key.bytes
+  }
+
+  claim if succeeds and rehearsal.puzzle is not none {
+    last worksheet.svg returned page
+      and last io.save(_, bytes, _) returned _
+      and bytes == page.bytes
+  }
+
   sheet: Path = "{folder}/worksheet.svg"
   io.make_folders(folder)
   _lock = io.lock("{folder}/")
@@ -55,10 +86,32 @@ fn save(rehearsal: Rehearsal, key: Str, folder: Path) {
 
 // Runs the best trial again, and saves each frame as it's drawn.
 fn save_frames(rehearsal: Rehearsal, folder: Path) {
+  // Each frame is drawn from the picked trial's strips, as they are at the time on its clock.
+  claim before frame.draw(pens, looks, liquid_name, now, stop) {
+    pens == rehearsal.lab.pens
+      and liquid_name == rehearsal.lab.liquids[rehearsal.best.liquid].name
+      and stop == rehearsal.best.stop
+      and are_looks_of(looks, rehearsal.lab, rehearsal.best.liquid, now)
+  }
+
+  // There are 61, evenly spaced from the start to the stop, and each is saved once it's drawn.
+  claim before frame.draw(_, _, _, now, stop) { now == stop * io.save.calls.size / 60 }
+  claim before io.save(_, bytes, _) {
+    frame.draw.calls.size == io.save.calls.size + 1
+      and last frame.draw returned picture
+      and bytes == picture.ppm()
+  }
+
+  claim if succeeds { io.save.calls.size == 61 and io.save never failed }
+
   io.make_folders(folder)
   stop = rehearsal.best.stop
   var strips = trial.start(rehearsal.lab, rehearsal.best.liquid)
   for number in 0..=frame.last {
+    invariant any earlier: Seconds {
+      are_strips_of(strips, rehearsal.lab, rehearsal.best.liquid, earlier)
+    }
+
     now = frame.time_of(number, stop)
     looks = trial.looks_at(edit strips, now)
     picture = frame.draw(rehearsal.lab.pens, looks, rehearsal.liquid_name(), now, stop)
