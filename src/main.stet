@@ -58,6 +58,9 @@ fn save(rehearsal: Rehearsal, key: Str, folder: Path) {
 
   claim before save_frames(shown, _) { shown == rehearsal }
 
+  // Nothing is replaced until the old worksheet is gone, even from a disk that loses power.
+  claim before io.save(_, _, _) { io.remove(durable: true) returned _ }
+
   // A worksheet is only made once its frames and its key are saved, and is made if there's a
   // puzzle.
   claim before worksheet.svg(_, _, _, _) {

@@ -1,5 +1,5 @@
 // These tests run the real main on a simulated machine.
-import server/scenarios { CommandResult, read_file, read_file_bytes, run_command }
+import server/scenarios { CommandResult, main_host, read_file, read_file_bytes, run_command }
 import ./helpers { ink_of, look_afresh }
 import ./readers { strips_on, words_on }
 
@@ -16,12 +16,22 @@ const twins = """
 
   """
 
+// Either pen can be the mystery.
+const pair = """
+  liquid Water: 1 minute
+  dye Rose: #f03c8c, 50% in water
+  dye Soot: #383838, 100% in water
+  pen Red: 1 part rose
+  pen Black: 1 part soot
+  """
+
 // Runs a test's commands on a machine that starts with these files.
 fn with_labs(scene: fn()) {
   files: List<(Text, Text)> = [
     ("black", black_pens.utf8_lossy()),
     ("twins", twins),
     ("trio", twins + "pen Odd one: 1 part soot"),
+    ("pair", pair),
     ("wrong", twins + "pen Third: 1 part teal"),
     ("empty", ""),
   ]
@@ -149,6 +159,44 @@ test "a run with no mystery doesn't leave an earlier run's worksheet" with scena
     expect read_file("out/worksheet.svg") is not none
     expect run_command(each("twins out", "trio out --mystery first")).exit_code == 1
     expect read_file("out/worksheet.svg") is none
+  })
+}
+
+// Checks that a worksheet in the folder, if there is one, has the mystery that the key there names.
+fn expect_no_wrong_key() {
+  sheet = read_file("out/worksheet.svg") else return
+  key = read_file("out/answer-key.txt") else panic("the worksheet has no key")
+  strips = strips_on(sheet)
+  answers = strips[1..].filter(strip => strip.ink == strips[0].ink)
+  expect answers.size == 1
+  expect key.ends_with("The mystery is pen {answers[0].mark}, {answers[0].name}.\n")
+}
+
+test "whatever fails, a worksheet is never left beside another run's key" with scenarios {
+  with_labs(() => {
+    expect run_command("pair out --mystery red").exit_code == 0
+    outcome = simulate(() => run_command("pair out --mystery black"))
+    expect_no_wrong_key()
+    if outcome.exit_code == 0 {
+      expect read_file("out/worksheet.svg") is not none
+      expect read_file("out/answer-key.txt") == outcome.stdout
+    }
+  })
+}
+
+// The simulation only has time for a few of a run's many writes, so these are the ones that matter.
+test "a file that can't be saved is reported, and leaves no worksheet with a wrong key"
+    with scenarios {
+  name = each("worksheet.svg", "frames/00.ppm", "frames/60.ppm", "answer-key.txt")
+  with_labs(() => {
+    expect run_command("pair out --mystery red").exit_code == 0
+    main_host().edit_disk(disk => { disk.denied = ["out/{name}"] })
+    outcome = run_command("pair out --mystery black")
+    expect outcome.exit_code == 3 and outcome.stderr.starts_with("inkclimb: out/{name}: ")
+
+    main_host().edit_disk(disk => { disk.denied = [] })
+    expect (read_file("out/worksheet.svg") is not none) == (name == "worksheet.svg")
+    expect_no_wrong_key()
   })
 }
 
