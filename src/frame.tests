@@ -69,6 +69,13 @@ test "a frame is labeled with its liquid, its clock, and each lane's own pen" {
   }
 }
 
+test "the bar under the heading fills as the clock runs" {
+  pens = lab_of(["1 part cyan", "1 part green"]).pens
+  (now, filled) = each((0, 0), (225, 110), (900, 440))
+  picture = draw(pens, pens.map(_ => Look.blank()), "Water", now, 900)
+  expect List.filled_by(picture.width, x => picture.get(x, 40)).count(dot => dot == chalk) == filled
+}
+
 test "the ruler counts millimeters from the ink line" {
   picture = frame_of([look_of("1 part soot", 0)])
   dark_rows = List

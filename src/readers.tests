@@ -4,12 +4,14 @@ import ./look { Look, Rgb }
 
 // One strip on a worksheet. Heights are in millimeters above its pencil line.
 pub data PrintedStrip {
-  mark: Text = "",  // The number at its top.
-  name: Text = "",  // The words under it.
-  ink: List<Rgb> = [],
-  ink_heights: List<F64> = [],
-  ink_top: F64 = 0.0,
-  dashed_line: F64 = 0.0,
+  mark: Text,  // The number at its top.
+  name: Text,  // The words under it.
+  left: F64,
+  right: F64,
+  ink: List<Rgb>,
+  ink_heights: List<F64>,
+  ink_top: F64,
+  dashed_line: F64,
 }
 
 fn attribute(tag: html.Tag, name: Str) -> Text {
@@ -54,6 +56,8 @@ fn read_strip(svg: Str, group: Str) -> PrintedStrip {
   PrintedStrip {
     mark: texts[0],
     name: texts[1..].join(" "),
+    left,
+    right: left + width,
     ink: stops.map(stop => rgb_of(attribute(stop, "stop-color"))),
     ink_heights: stops.map(stop => top - length + number(stop, "offset") * length),
     ink_top: top,

@@ -55,6 +55,24 @@ test "six pens fit on an A4 page, and a seventh starts a row with the mystery be
   expect sheet(7, 0).count("url(#pen-") == 7
 }
 
+test "no strip covers another or runs off the page, and each row's ruler starts at the ink line" {
+  rows = sheet(7, 0).split_text(`<g transform="translate(0 `).list()[1..]
+  expect rows.map(row => row.cut(')').0) == ["48", "190", "332"]  // The questions are last.
+  for row in rows[..2] {
+    var free_from = 21.0  // Where the ruler ends.
+    for strip in strips_on(sheet(7, 0).cut_text("</defs>").0 + row) {
+      expect free_from < strip.left and strip.right < 200.0
+      free_from = strip.right
+    }
+
+    expect row.contains(`y1="108" x2="43" y2="108" stroke="#666" stroke-width="0.15"`)
+    for height in 0..=100 by 10 {
+      y = 108 - height
+      expect row.contains("y2='{y}' stroke='#222'/><text x='17' y='{y + 1}'>{height}</text>")
+    }
+  }
+}
+
 test "a name can't add markup" {
   text = sheet(2, 0, "<b>R&D</b>")
   expect text.contains("&lt;b&gt;R&amp;D") and not text.contains("<b>")
