@@ -30,3 +30,27 @@ test "a dye that doesn't cling reaches the wet edge, and stops there" {
   expect look.cells[look.edge - 1] != white
   expect look.cells[look.edge..].all(color => color == white)
 }
+
+// This is the Beer-Lambert law in its other form, in which the dyes' absorbances add up.
+fn light_through(layers: [(u8, Int)]) -> F64 {
+  var absorbance = 0.0
+  for (own, units) in layers {
+    passed = max(colors.srgb_to_linear(F64(own) / 255.0), 0.02)
+    absorbance -= passed.ln() * F64(units) / 20_000.0
+  }
+
+  255.0 * colors.linear_to_srgb((-absorbance).exp())
+}
+
+test "every dye in a pen adds to the color of each cell that it's in" {
+  recipe =
+    "1 part cyan, 2 parts magenta, 3 parts yellow, 1 part green, 1 part quick magenta, 1 part soot"
+  var climbing = Strip(helpers.lab_of([recipe, recipe]), 0, 0)
+  climbing.run_until(each(0, 5, 60, 600))
+  for cell, color in Look.of(climbing).cells {
+    dyes = climbing.bands.map(band => (band.color, band.trace.units_in(cell)))
+    expect (F64(color.red) - light_through(dyes.map(dye => (dye.0.red(), dye.1)))).abs() < 0.51
+    expect (F64(color.green) - light_through(dyes.map(dye => (dye.0.green(), dye.1)))).abs() < 0.51
+    expect (F64(color.blue) - light_through(dyes.map(dye => (dye.0.blue(), dye.1)))).abs() < 0.51
+  }
+}

@@ -1,4 +1,5 @@
 import ./helpers { lab_of }
+import ./lab
 
 expect [0, 59, 450, 86_400].map(seconds => clock(seconds)) == ["0:00", "0:59", "7:30", "1440:00"]
 
@@ -13,4 +14,32 @@ test "an invisible ink is said to be like blank paper" {
   printed = text(rehearsal.rehearse(lab_of(["1 part filler", "1 part green"]), 1, none))
   expect printed.contains("1. Pen 1 can't be told from blank paper (0 points).")
   expect printed.ends_with("The mystery is pen 2, Pen 2.\n")
+}
+
+// Both dyes ride together in water and in oil. They part in brine, which is too slow to top out.
+const three_liquids = """
+  liquid Water: 1 minute
+  liquid Brine: 8 minutes
+  liquid Oil: 3 minutes
+  dye Red: #e03030, 100% in water, 20% in brine, 100% in oil
+  dye Ruby: #e03030, 100% in water, 70% in brine, 100% in oil
+  pen First: 1 part red
+  pen Second: 1 part ruby
+  """
+
+test "each liquid's row has its own best stop, and Rf is measured against the wet edge" {
+  rehearsed = rehearsal.rehearse(lab.parse(three_liquids), 2, none)
+  lines = text(rehearsed).lines().map(line => line.words().list().join(" "))
+  points = compare.difference(rehearsed.looks[0], rehearsed.looks[1])
+  expect lines[3..6] == [
+    "Water 0:30 0 of 2 0 of 1 -",
+    "Brine 2:00 2 of 2 1 of 1 {points} points",
+    "Oil 0:30 0 of 2 0 of 1 -",
+  ]
+
+  // A quarter of the time takes the edge about half of the way, and each dye goes its share of
+  // that.
+  expect lines[7] == "Use Brine, and stop at 2:00, when the wet edge is 45.5 mm above the ink line."
+  expect lines[10] == "Red 1,000,000 units 36 mm Rf 0.78"
+  expect lines[13] == "Ruby 1,000,000 units 13 mm Rf 0.29"
 }
