@@ -28,6 +28,19 @@ pub fn closest_rival(looks: [Look], pen: Size) -> Rival {
   require pen < looks.size, looks.size >= 2
   claim result.is_told_apart() == is_fair(looks, pen)
 
+  // A pen that shows on the paper is matched with the other pen that differs from it least.
+  claim if difference(looks[pen], Look.blank()) >= points_needed {
+    result.pen is some(rival)
+      and rival != pen
+      and rival < looks.size
+      and result.points == difference(looks[pen], looks[rival])
+      and every other in 0..looks.size {
+        if other != pen { result.points <= difference(looks[pen], looks[other]) }
+      }
+  } else {
+    result.pen is none and result.points == difference(looks[pen], Look.blank())
+  }
+
   blank = Rival { pen: none, points: difference(looks[pen], Look.blank()) }
   if not blank.is_told_apart() { return blank }
 
@@ -68,8 +81,26 @@ pub fn hardest_fair_pen(looks: [Look]) -> Size? {
     every pen in 0..looks.size { not is_fair(looks, pen) }
   }
 
+  claim if result is some(pen) {
+    every other in 0..looks.size {
+      if is_fair(looks, other) {
+        closest_rival(looks, pen).points <= closest_rival(looks, other).points
+      }
+    }
+  }
+
   var hardest: Size? = none, fewest_points = 0
   for pen in 0..looks.size {
+    invariant if hardest is some(held) {
+      is_fair(looks, held) and fewest_points == closest_rival(looks, held).points
+    }
+
+    invariant every other in 0..pen {
+      if is_fair(looks, other) {
+        hardest is not none and fewest_points <= closest_rival(looks, other).points
+      }
+    }
+
     rival = closest_rival(looks, pen)
     if rival.is_told_apart() and (hardest is none or rival.points < fewest_points) {
       hardest = pen

@@ -33,6 +33,10 @@ pub fn rehearse(lab: Lab, time_limit: Minutes, wanted: Size?) -> Rehearsal {
     if result.puzzle is some(made) { made.mystery == pen } else { not is_fair(result.looks, pen) }
   }
 
+  claim if wanted is none and result.puzzle is some(made) {
+    puzzle.hardest_fair_pen(result.looks) == made.mystery
+  }
+
   claim if wanted is none and result.puzzle is none {
     every pen in 0..lab.pens.size { not is_fair(result.looks, pen) }
   }
