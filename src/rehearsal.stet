@@ -23,6 +23,12 @@ pub type Rehearsal {
   claim are_strips_of(@strips, @lab, @best.liquid, @best.stop)
   claim are_looks_of(@looks, @lab, @best.liquid, @best.stop)
   claim if @puzzle is some(made) { made.looks == @looks }
+  // No other pen is filled with the mystery's ink.
+  claim if @puzzle is some(made) {
+    every other, pen in @lab.pens {
+      if other != made.mystery { pen.recipe != @lab.pens[made.mystery].recipe }
+    }
+  }
 
 // `wanted` is the pen that the teacher asked to have as the mystery, if she named one.
 pub fn rehearse(lab: Lab, time_limit: Minutes, wanted: Size?) -> Rehearsal {
@@ -71,6 +77,14 @@ pub fn rehearse(lab: Lab, time_limit: Minutes, wanted: Size?) -> Rehearsal {
     }
   } by {
     trial.counts_fair_pens(tried, lab, others)
+  }
+
+  prove every a in 0..looks.size {
+    every b in 0..looks.size {
+      if lab.pens[a].recipe == lab.pens[b].recipe { looks[a] == looks[b] }
+    }
+  } by {
+    replay.same_ink_looks_the_same(looks, lab, best.liquid, best.stop, a, b)
   }
 
   Rehearsal { lab, time_limit, trials, best, strips, looks, puzzle: made }

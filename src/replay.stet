@@ -17,6 +17,26 @@ pub spec fn are_looks_of(looks: [Look], lab: Lab, liquid: Size, seconds: Int) ->
     and every pen, own in looks { look_at(lab, pen, liquid, seconds) == own }
 }
 
+pub proof fn same_ink_looks_the_same(
+  looks: [Look],
+  lab: Lab,
+  liquid: Size,
+  seconds: Int,
+  a: Size,
+  b: Size,
+) {
+  require are_looks_of(looks, lab, liquid, seconds), a < looks.size, b < looks.size
+  require lab.pens[a].recipe == lab.pens[b].recipe
+  claim looks[a] == looks[b]
+
+  prove new_strip(lab, a, liquid) is not none and new_strip(lab, b, liquid) is not none
+  prove if new_strip(lab, a, liquid) is some(first) and new_strip(lab, b, liquid) is some(second) {
+    every at in 0..first.bands.size { first.bands[at] == second.bands[at] }
+  }
+
+  prove new_strip(lab, a, liquid) == new_strip(lab, b, liquid)
+}
+
 spec fn strip_at(lab: Lab, pen: Size, liquid: Size, seconds: Int) -> Strip? {
   strip.after(try new_strip(lab, pen, liquid), seconds)
 }

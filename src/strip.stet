@@ -74,6 +74,11 @@ spec fn Strip.dyes(self) -> [(Text, Color, Cling)] {
   @bands.map(band => (band.dye, band.color, band.trace.cling))
 }
 
+// Returns one dye as its line is drawn, or none if that would panic. Only claims use this.
+fn drawn(recipe: [Ingredient], at: Size, liquid: Size) -> Trace? {
+  Trace(deal(recipe)[at], recipe[at].dye.clings[liquid])
+}
+
 // Returns a strip that has just been stood in a liquid. `pen` and `liquid` are positions in `lab`.
 pub fn Strip.new(lab: Lab, pen: Size, liquid: Size) -> Strip {
   claim result.seconds == 0 and result.minutes == lab.liquids[liquid].minutes
@@ -87,6 +92,9 @@ pub fn Strip.new(lab: Lab, pen: Size, liquid: Size) -> Strip {
       and band.trace.cling == dye.clings[liquid]
       and is_share(band.trace.units, lab.pens[pen].recipe, at)
   }
+
+  // The pen's name and its place in the list make no difference.
+  claim every at, band in result.bands { drawn(lab.pens[pen].recipe, at, liquid) == band.trace }
 
   recipe = lab.pens[pen].recipe
   shares = deal(recipe)
