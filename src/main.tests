@@ -1,5 +1,8 @@
 // These tests run the real main on a simulated machine.
-import server/scenarios { CommandResult, main_host, read_file, read_file_bytes, run_command }
+import server/scenarios {
+  CommandResult, main_host, read_file, read_file_bytes, run_command, set_disk_fault, start_command,
+  wait, write_file,
+}
 import ./helpers { ink_of, look_afresh }
 import ./readers { strips_on, words_on }
 
@@ -196,6 +199,30 @@ test "a file that can't be saved is reported, and leaves no worksheet with a wro
 
     main_host().edit_disk(disk => { disk.denied = [] })
     expect (read_file("out/worksheet.svg") is not none) == (name == "worksheet.svg")
+    expect_no_wrong_key()
+  })
+}
+
+// test/at-once.sh races real processes, which doesn't always show a missing lock.
+test "a run waits for one that's still saving in its folder" with scenarios {
+  with_labs(() => {
+    write_file("out/worksheet.svg", "old")
+    write_file("out/frames/00.ppm", "old")
+    set_disk_fault(:stalled("out/frames"))
+    first = start_command("pair out --mystery red")
+    wait(1s)
+    expect read_file("out/worksheet.svg") is none
+
+    // A run that didn't wait would remove this before it reached the folder that's held up.
+    write_file("out/worksheet.svg", "untouched")
+    second = start_command("pair out --mystery black")
+    wait(1s)
+    expect read_file("out/worksheet.svg") == "untouched"
+
+    set_disk_fault(:ok)
+    expect first.wait_for_exit(1m) == 0 and second.wait_for_exit(1m) == 0
+    expect read_file("out/answer-key.txt") == second.stdout()
+    expect read_file("out/worksheet.svg") is not none
     expect_no_wrong_key()
   })
 }
