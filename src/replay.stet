@@ -29,11 +29,6 @@ pub proof fn same_ink_looks_the_same(
   require lab.pens[a].recipe == lab.pens[b].recipe
   claim looks[a] == looks[b]
 
-  prove new_strip(lab, a, liquid) is not none and new_strip(lab, b, liquid) is not none
-  prove if new_strip(lab, a, liquid) is some(first) and new_strip(lab, b, liquid) is some(second) {
-    every at in 0..first.bands.size { first.bands[at] == second.bands[at] }
-  }
-
   prove new_strip(lab, a, liquid) == new_strip(lab, b, liquid)
 }
 

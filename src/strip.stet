@@ -123,13 +123,7 @@ pub fn Strip.run_until(edit self, stop: Seconds) {
     if after(fresh, old @seconds) == old self { after(fresh, stop) == self }
   }
 
-  while @seconds < stop {
-    invariant every fresh: Strip {
-      if after(fresh, old @seconds) == old self { after(fresh, @seconds) == self }
-    }
-
-    @tick()
-  }
+  while @seconds < stop { @tick() }
 }
 
 // Returns a strip after that many ticks, or none if one of them would panic.

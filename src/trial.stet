@@ -88,11 +88,11 @@ pub fn try_all(lab: Lab, time_limit: Minutes) -> List<Trial> {
     var strips = start(lab, liquid)
     last_stop = min(time_limit, listed.minutes) * 60
     for stop in seconds_between_stops..=last_stop by seconds_between_stops {
+      // The prover can find this one, but only by a long search.
       invariant every trial in trials { has_own_score(trial, lab) }
       invariant are_strips_of(strips, lab, liquid, stop - seconds_between_stops)
 
       looks = looks_at(edit strips, stop)
-      prove are_looks_of(looks, lab, liquid, stop)
       trials.push(Trial { liquid, stop, score: score_of(looks) })
     }
   }
@@ -126,6 +126,7 @@ pub proof fn counts_fair_pens(trial: Trial, lab: Lab, looks: [Look]) {
   require has_own_score(trial, lab), are_looks_of(looks, lab, trial.liquid, trial.stop)
   claim (trial.score.distinct_pens > 0) == any pen in 0..looks.size { is_fair(looks, pen) }
 
+  // A trial's strips can look only one way, so these are the ones that it was scored on.
   prove every other: List<Look> {
     if are_looks_of(other, lab, trial.liquid, trial.stop) { other == looks }
   }
