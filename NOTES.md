@@ -17,10 +17,12 @@ The brief leaves these open. Each has the answer that the program gives today.
 1. No dye is ever lost or created. It's counted in whole units, and no count goes below zero.
 2. No color runs ahead of the wet edge.
 3. A pen whose bands can't be told from another's is never the mystery.
-4. No liquid and stopping time that were tried tell the pens apart better than the ones picked, and
-   those fit in the time that I have.
+4. Every liquid is tried at every half minute. No liquid and stopping time that were tried tell the
+   pens apart better than the ones picked, and those fit in the time that I have.
 5. The worksheet's mystery strip is that of the pen that the answer key names, and the worksheet
    doesn't give the answer away.
+6. The frames and the worksheet show the picked trial, at the time that they say, and each strip has
+   its own pen's number and name.
 
 ## Other rules that a user would notice
 - A liquid's time and `--minutes` are from 1 to 1,440, and a dye's parts from 1 to 1,000,000. A dye
@@ -34,6 +36,8 @@ The brief leaves these open. Each has the answer that the program gives today.
 - The same lab and options always give the same files, and so the same mystery.
 - A run replaces the frames and the key in its folder, and removes the old worksheet even if it makes
   no new one. Runs that save in the same folder take turns.
+- A run that's cut short may leave old and new frames mixed, and no worksheet. A power cut just after
+  a run may lose its frames too. Running it again mends both.
 - The frames don't show the mystery strip, so they can be played to the class.
 - The frames' labels have only Latin capitals, digits and common punctuation, and show a box for
   anything else. Long names are cut short in the pictures, where each pen also has its number.

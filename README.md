@@ -53,18 +53,39 @@ largest total difference, and then the shorter wait.
 
 Proved, for any lab:
 
-- A pen's dyes add up to exactly a million units. As the liquid climbs, each dye's count over both
-  layers never changes, and no cell's count is negative.
-- No dye is ahead of the wet edge, and the colors that the pictures are drawn from are plain white
-  there. Drawing the frames and the worksheet from them is only tested.
-- The mystery pen differs by at least 25 points from every other pen and from blank paper. Whatever
-  the points say, each other pen has a plainly different color from it at some height. A pen is
-  refused only if it falls short of those 25 points. That the strips which are judged are those of
-  the picked trial is only tested.
-- No trial that was tried has a better score than the one picked, which stops within your time.
-  That every liquid and half minute is tried, and the scoring itself, are only tested.
+- **The dye.** A strip starts with just its pen's dyes, each with its share of the recipe to within
+  one unit, and they add up to exactly a million units. As the liquid climbs, each dye's count over
+  both layers never changes, and no cell's count is negative.
+- **The wet edge.** No dye is ahead of it, and the colors that the pictures are drawn from are plain
+  white there.
+- **The trial.** Every liquid is tried at every half minute, until it reaches the top or your time
+  is up, and at no other time. Each trial is scored on its own strips, by the counts and differences
+  above, and none has a better score than the one picked.
+- **The mystery.** On the strips of the picked trial, it differs by at least 25 points from every
+  other pen and from blank paper. Whatever the points say, no other pen has its recipe, and each has
+  a plainly different color from it at some height. It's the pen that you named, or else the hardest
+  one that's fair. A pen is refused only if it falls short of those 25 points. If you named none and
+  there's no mystery, then no liquid and half minute within your time has one.
+- **What the pictures are drawn from.** Each of the 61 frames is given the picked liquid's name, its
+  time, and the strips as they are at that time in that liquid. The worksheet is given the picked
+  liquid and stop, and the strips on which the mystery was judged. It's only saved after its frames
+  and its key. Drawing them, and the files' names, are only tested.
 
-Only tested: reading the lab file, the shares of a recipe, how high the edge and the bands climb, the
-mixing of colors, that the points agree with the eye on sample inks, and that the worksheet matches
-its key and doesn't give the answer away. Indexes and arithmetic that aren't proved safe are checked
-as it runs. The model hasn't been measured against real paper, so try the real thing once before class.
+In these proofs, a trial's strips are what the program's own model gives when it runs each pen up a
+new strip, and points are its own measure. The proofs don't say that either is true to life, or that
+a run finishes: indexes and arithmetic that aren't proved safe are checked as it runs.
+
+Only tested:
+
+- Reading the lab file and the options, and passing them on to the rehearsal.
+- How high the edge and the bands climb, the mixing of colors, and that the points agree with the
+  eye on sample inks.
+- That of two trials which tie in everything, or two pens that are equally hard, the first wins.
+- The drawing. The tests read the frames and the worksheet back, and check their headings, their
+  rulers, and each strip's number, name and colors.
+- The words and numbers in the key, that it names the worksheet's mystery, and that neither the
+  worksheet nor the frames give the answer away.
+- That runs in one folder take turns, and that a crash, a power cut or a failing disk never leaves a
+  worksheet beside another run's key. Each test run tries only a sample of those failures.
+
+The model hasn't been measured against real paper, so try the real thing once before class.
