@@ -227,6 +227,18 @@ test "a run waits for one that's still saving in its folder" with scenarios {
   })
 }
 
+test "a lab file that has the name of the key isn't replaced" with scenarios {
+  with_labs(() => {
+    write_file("out/answer-key.txt", pair)
+    outcome = run_command("out/answer-key.txt out")
+    expect read_file("out/answer-key.txt") == pair
+    expect outcome == CommandResult {
+      exit_code: 3,
+      stderr: "inkclimb: out/answer-key.txt: it's the lab file, so save in another folder\n",
+    }
+  })
+}
+
 test "an output folder that can't be made is reported" with scenarios {
   with_labs(() => {
     outcome = run_command("trio twins")
