@@ -123,6 +123,11 @@ fn save_frames(rehearsal: Rehearsal, folder: Path) {
 }
 
 fn run(options: Options) {
+  // Nothing is replaced or removed until it's known not to be the lab file, by any name.
+  claim before io.save(path, _, _) { io.is_same_file(options.lab.path(), path) returned false }
+  claim before io.remove(path, _) { io.is_same_file(options.lab.path(), path) returned false }
+  claim never uses files except [files.read, io.make_folders, io.lock, io.save, io.remove]
+
   listed = read_lab(options.lab)
   wanted: Size? = if options.mystery is some(name) { find_pen(listed, name) } else { none }
   rehearsal = rehearse(listed, options.minutes, wanted)
