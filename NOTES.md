@@ -23,6 +23,7 @@ The brief leaves these open. Each has the answer that the program gives today.
    doesn't give the answer away.
 6. The frames and the worksheet show the picked trial, at the time that they say, and each strip has
    its own pen's number and name.
+7. A run never replaces or removes its lab file.
 
 ## Other rules that a user would notice
 - A liquid's time and `--minutes` are from 1 to 1,440, and a dye's parts from 1 to 1,000,000. A dye
@@ -36,6 +37,8 @@ The brief leaves these open. Each has the answer that the program gives today.
 - The same lab and options always give the same files, and so the same mystery.
 - A run replaces the frames and the key in its folder, and removes the old worksheet even if it makes
   no new one. Runs that save in the same folder take turns.
+- If one of those files is the lab file, by its name or through a link, the run stops there and exits
+  with 3, like any other that can't save.
 - A run that's cut short may leave old and new frames mixed, and no worksheet. A power cut just after
   a run may lose its frames too. Running it again mends both.
 - The frames don't show the mystery strip, so they can be played to the class.

@@ -43,9 +43,16 @@ fn find_pen(listed: Lab, name: Str) -> Size {
     else fail Failure.bad_input("there's no pen named \"{name}\"")
 }
 
+// Fails if a file that's about to be replaced is the lab file, even through a link.
+fn spare_lab(lab_file: cli.File, output: Path) {
+  if io.is_same_file(lab_file.path(), output) {
+    fail Failure.write_failed("{output}: it's the lab file, so save in another folder")
+  }
+}
+
 // An earlier run's worksheet goes first, and the new one is saved last, so that a worksheet is
 // never left beside another run's answer key.
-fn save(rehearsal: Rehearsal, key: Str, folder: Path) {
+fn save(rehearsal: Rehearsal, key: Str, folder: Path, lab_file: cli.File) {
   proved require key == report.text(rehearsal)
 
   // The worksheet is given the puzzle that the key answers, and the trial that it was judged on.
@@ -56,7 +63,7 @@ fn save(rehearsal: Rehearsal, key: Str, folder: Path) {
       and stop == rehearsal.best.stop
   }
 
-  claim before save_frames(shown, _) { shown == rehearsal }
+  claim before save_frames(shown, _, _) { shown == rehearsal }
 
   // Nothing is replaced until the old worksheet is gone, even from a disk that loses power.
   claim before io.save(_, _, _) { io.remove(durable: true) returned _ }
@@ -74,11 +81,14 @@ fn save(rehearsal: Rehearsal, key: Str, folder: Path) {
   }
 
   sheet: Path = "{folder}/worksheet.svg"
+  key_file: Path = "{folder}/answer-key.txt"
   io.make_folders(folder)
   _lock = io.lock("{folder}/")
+  spare_lab(lab_file, sheet)
   io.remove(sheet)
-  save_frames(rehearsal, "{folder}/frames")
-  io.save("{folder}/answer-key.txt", key)
+  save_frames(rehearsal, "{folder}/frames", lab_file)
+  spare_lab(lab_file, key_file)
+  io.save(key_file, key)
   if rehearsal.puzzle is some(puzzle) {
     io.save(
       sheet,
@@ -88,7 +98,7 @@ fn save(rehearsal: Rehearsal, key: Str, folder: Path) {
 }
 
 // Runs the best trial again, and saves each frame as it's drawn.
-fn save_frames(rehearsal: Rehearsal, folder: Path) {
+fn save_frames(rehearsal: Rehearsal, folder: Path, lab_file: cli.File) {
   // Each frame is drawn from the picked trial's strips, as they are at the time on its clock.
   claim before frame.draw(pens, looks, liquid_name, now, stop) {
     pens == rehearsal.lab.pens
@@ -118,7 +128,9 @@ fn save_frames(rehearsal: Rehearsal, folder: Path) {
     now = frame.time_of(number, stop)
     looks = trial.looks_at(edit strips, now)
     picture = frame.draw(rehearsal.lab.pens, looks, rehearsal.liquid_name(), now, stop)
-    io.save("{folder}/{number.zero_pad(2)}.ppm", picture.ppm(), durable: false)
+    file: Path = "{folder}/{number.zero_pad(2)}.ppm"
+    spare_lab(lab_file, file)
+    io.save(file, picture.ppm(), durable: false)
   }
 }
 
@@ -132,7 +144,7 @@ fn run(options: Options) {
   wanted: Size? = if options.mystery is some(name) { find_pen(listed, name) } else { none }
   rehearsal = rehearse(listed, options.minutes, wanted)
   key = report.text(rehearsal)
-  save(rehearsal, key, options.out.path()) catch e {
+  save(rehearsal, key, options.out.path(), options.lab) catch io.Error(e) {
     fail Failure.write_failed(e.unquoted().text())
   }
 
