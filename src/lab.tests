@@ -35,6 +35,11 @@ test "lines come in any order, and names match whatever their case and spacing" 
     == [Ingredient { dye: sky, parts: 2 }, Ingredient { dye: lemon, parts: 1 }]
 }
 
+test "a comment ends at a word processor's line break" {
+  pens = parse("{small}\n# From the staff room.\u{2028}pen Three: 1 part Red 40").pens
+  expect pens.map(pen => pen.name) == ["One", "Two", "Three"]
+}
+
 test "a line that has the wrong shape is refused" {
   expect complaint(each("ink Blue: 1", "pen: 1 part Red 40", "pen Three"))
     == "expected liquid, dye or pen, then a name and a colon"
