@@ -40,6 +40,38 @@ test "a comment ends at a word processor's line break" {
   expect pens.map(pen => pen.name) == ["One", "Two", "Three"]
 }
 
+// These are all the line breaks that Unicode says a program has to honor.
+table Break | text: Str {
+  lf        | "\n"
+  cr_lf     | "\r\n"
+  cr        | "\r"
+  vertical  | "\u{b}"
+  form_feed | "\u{c}"
+  next_line | "\u{85}"
+  line      | "\u{2028}"
+  paragraph | "\u{2029}"
+}
+
+data LineEnd { ending: Break, comment_ending: Break? }
+
+test "every line is read and counted, however each one ends" (ends: [LineEnd; 4]) {
+  var text = "", lines = 0
+  for at, line in small.lines() {
+    text.add("{line}{ends[at].ending.text}")
+    lines += 1
+    if ends[at].comment_ending is some(ending) {
+      text.add("# A comment.{ending.text}")
+      lines += 1
+    }
+  }
+
+  expect parse(text) == parse(small)
+  expect parse("{text}pen Three: 1 part teal") fails Mistake {
+    line: lines + 1,
+    message: `there's no dye named "teal"`,
+  }
+}
+
 test "a line that has the wrong shape is refused" {
   expect complaint(each("ink Blue: 1", "pen: 1 part Red 40", "pen Three"))
     == "expected liquid, dye or pen, then a name and a colon"
