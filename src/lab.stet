@@ -57,9 +57,20 @@ pub fn parse(text: Str) -> Lab {
   Lab { liquids, pens }
 }
 
+// Turns whatever an editor may show as the end of a line into a line feed. If one were taken for a
+// space, a comment would swallow the line below it.
+fn with_plain_breaks(text: Str) -> Text {
+  var plain = text.replace("\r\n", "\n")
+  for ending in ["\r", "\u{b}", "\u{c}", "\u{85}", "\u{2028}", "\u{2029}"] {
+    plain = plain.replace(ending, "\n")
+  }
+
+  plain
+}
+
 fn parse_entries(text: Str) -> List<Entry> {
   var entries = List<Entry>(), names = Set<(Kind, Text)>()
-  for index, raw_line in text.trim_prefix("\u{feff}").lines() {
+  for index, raw_line in with_plain_breaks(text).lines() {
     // This also turns tabs, and a word processor's special spaces, into single plain ones.
     line = unicode.words(raw_line).join(" ")
     if line.is_empty() or line.starts_with("#") { continue }
