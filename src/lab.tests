@@ -96,6 +96,8 @@ test "a dye needs a color, and one cling for each liquid" {
   expect complaint("dye Blue: blue, 5% in water, 6% in water") == `"water" is listed twice`
 }
 
+expect complaint("dye Blue: rgb(24, 168, 232), 5% in water") == "accepted"
+
 test "a pen needs parts of listed dyes" {
   expect complaint("pen Three:") == `expected a share such as "3 parts lemon", but found ""`
   expect complaint("pen Three: {each(0, 1_000_001)} parts Red 40")
