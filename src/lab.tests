@@ -98,6 +98,30 @@ test "a dye needs a color, and one cling for each liquid" {
 
 expect complaint("dye Blue: rgb(24, 168, 232), 5% in water") == "accepted"
 
+test "a color is read as CSS reads it, and so is the rest of its line" (r: u8, g: u8, b: u8) {
+  gap = each(",", ", ", " , ", " ")
+  (first, second) = (Int(g) * 100 / 255, Int(b) * 100 / 255)
+  written = each(
+    "#{r.hex(2)}{g.hex(2)}{b.hex(2)}",
+    "rgb({r}{gap}{g}{gap}{b})",
+    "RGBA( {r}, {g}, {b}, 1 )",
+    "hsl({r}{gap}{first}%{gap}{second}%)",
+  )
+
+  // A name's own parentheses needn't match.
+  listed = parse("""
+    liquid Oil (old: 1 minute
+    liquid b) Brine: 1 minute
+    dye Ink (old: {written}, 5% in oil (old, 6% in b) brine
+    dye b) Soot: black, 7% in oil (old, 8% in b) brine
+    pen One: 1 part ink (old, 1 part b) soot
+    pen Two: 1 part b) soot
+    """)
+  dyes = listed.pens[0].recipe.map(ingredient => ingredient.dye)
+  expect colors.parse(written) == dyes[0].color
+  expect dyes.map(dye => dye.clings) == [[5, 6], [7, 8]]
+}
+
 test "a pen needs parts of listed dyes" {
   expect complaint("pen Three:") == `expected a share such as "3 parts lemon", but found ""`
   expect complaint("pen Three: {each(0, 1_000_001)} parts Red 40")
