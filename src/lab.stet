@@ -118,11 +118,12 @@ fn parse_liquid(entry: Entry) -> Liquid {
 }
 
 fn parse_dye(entry: Entry, liquids: [Liquid]) -> Dye {
-  color = parse_color(entry.fields[0])
+  color_size = fields_in_color(entry.fields)
+  color = parse_color(entry.fields[..color_size].join(","))
     else fail entry.mistake("expected a color first, such as #18a5e6 or gold")
 
   var given = Map<Int, Cling>()
-  for field in entry.fields[1..] {
+  for field in entry.fields[color_size..] {
     malformed = entry.mistake("expected a cling such as \"40% in water\", but found \"{field}\"")
     (digits, some(name)) = field.cut_text("% in ") else fail malformed
     number = digits.trim().to_int() else fail malformed
@@ -141,6 +142,13 @@ fn parse_dye(entry: Entry, liquids: [Liquid]) -> Dye {
   }
 
   Dye { name: entry.name, color, clings }
+}
+
+// A color such as rgb(24, 168, 232) has commas of its own, so it runs to its closing parenthesis.
+fn fields_in_color(fields: [Text]) -> Size {
+  if not fields[0].has('(') { return 1 }
+
+  if fields.find_where(field => field.has(')')) is some(last) { last + 1 } else { 1 }
 }
 
 fn parse_color(text: Str) -> Color? {
