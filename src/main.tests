@@ -86,6 +86,11 @@ test "she can name the mystery, unless it has a twin" with scenarios {
   })
 }
 
+test "she can name the mystery just as her lab file spells it" {
+  listed = lab.parse("{pair}\npen Felt  tip: 1 part rose")
+  expect find_pen(listed, "Felt  tip") == 2
+}
+
 test "with only twins, the report says why there's no mystery" with scenarios {
   with_labs(() => {
     outcome = run_command("twins out")
