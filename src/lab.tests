@@ -35,6 +35,16 @@ test "lines come in any order, and names match whatever their case and spacing" 
     == [Ingredient { dye: sky, parts: 2 }, Ingredient { dye: lemon, parts: 1 }]
 }
 
+test "two names match just when they have the same words, whatever their case and spacing" {
+  gap = each(" ", "  ", "\t", "\u{a0}", " \u{2009}", "\u{3000}")
+  margin = each("", gap)
+  words: List<Str> = [each("Zoë's", "ZOË'S", "Zoe's"), each("felt", "Felt", "fine"), "tip"]
+  typed = "{margin}{words.join(gap)}{margin}"
+  is_same = words[0] != "Zoe's" and words[1] != "fine"
+  expect is_same_name("Zoë's felt tip", typed) == is_same
+  expect is_same_name(typed, "Zoë's felt tip") == is_same
+}
+
 test "a comment ends at a word processor's line break" {
   pens = parse("{small}\n# From the staff room.\u{2028}pen Three: 1 part Red 40").pens
   expect pens.map(pen => pen.name) == ["One", "Two", "Three"]
