@@ -28,9 +28,10 @@ The brief leaves these open. Each has the answer that the program gives today.
 ## Other rules that a user would notice
 - A liquid's time and `--minutes` are from 1 to 1,440, and a dye's parts from 1 to 1,000,000. A dye
   with less than a millionth of a pen may get no units.
-- A lab file's lines may come in any order. Names match whatever their case and spacing, and can't
-  have a comma or a colon. A comment takes a whole line. Any line break ends a line, even a word
-  processor's soft one.
+- A lab file's lines may come in any order. A comment takes a whole line. Any line break ends a line,
+  even a word processor's soft one.
+- Names match whatever their case and the spaces between their words, in the file and in `--mystery`.
+  They can't have a comma or a colon.
 - A trial stops when the liquid is 10 cm above the ink line, at the latest. If two liquids tie in
   everything, the one that's listed first wins.
 - `--mystery` doesn't change which trial is picked. A pen that can't be told apart in that trial is

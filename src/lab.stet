@@ -28,7 +28,12 @@ type Entry { line: Int, kind: Kind, name: Text, fields: List<Text> }
 
 fn Entry.mistake(self, message: Str) -> Mistake { Mistake { line: @line, message } }
 
-pub fn is_same_name(a: Str, b: Str) -> Bool { unicode.name_key(a) == unicode.name_key(b) }
+// Turns tabs, runs of spaces and a word processor's special spaces into single plain ones.
+fn with_plain_spaces(text: Str) -> Text { unicode.words(text).join(" ") }
+
+fn key_of(name: Str) -> Text { unicode.name_key(with_plain_spaces(name)) }
+
+pub fn is_same_name(a: Str, b: Str) -> Bool { key_of(a) == key_of(b) }
 
 // Reads a lab file, whose lines may come in any order.
 pub fn parse(text: Str) -> Lab {
@@ -71,12 +76,11 @@ fn with_plain_breaks(text: Str) -> Text {
 fn parse_entries(text: Str) -> List<Entry> {
   var entries = List<Entry>(), names = Set<(Kind, Text)>()
   for index, raw_line in with_plain_breaks(text).lines() {
-    // This also turns tabs, and a word processor's special spaces, into single plain ones.
-    line = unicode.words(raw_line).join(" ")
+    line = with_plain_spaces(raw_line)
     if line.is_empty() or line.starts_with("#") { continue }
 
     entry = parse_entry(index + 1, line)
-    if not names.add((entry.kind, unicode.name_key(entry.name))) {
+    if not names.add((entry.kind, key_of(entry.name))) {
       fail entry.mistake("there's already a {entry.kind.name} named \"{entry.name}\"")
     }
 
