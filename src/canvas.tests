@@ -35,4 +35,16 @@ test "every character but a space leaves a mark, inside its own place" {
   }
 }
 
+fn marks_of(text: Str) -> List<u8> {
+  shown = lettering(text)
+  var canvas = Canvas(shown.char_count() * letter_width, letter_height, look.white)
+  canvas.write(0, 0, shown, black)
+  canvas.bytes
+}
+
+test "an exclamation mark isn't drawn as the box for an unknown letter" {
+  is_box = marks_of("Wow!") == marks_of("Wow墨")
+  expect not is_box
+}
+
 expect lettering("Zoë’s café pen") == "ZOE'S CAFE PEN"
