@@ -47,4 +47,17 @@ test "an exclamation mark isn't drawn as the box for an unknown letter" {
   expect not is_box
 }
 
+test "every key on a keyboard has a shape of its own, apart from case" {
+  var keys_by_shape = Map<List<u8>, Text>()
+  keys_by_shape[marks_of("墨")] = "墨"
+  for byte in u8(' ')..=u8('~') {
+    key = "{Char(byte)}".upper_ascii()
+    expect keys_by_shape.get_or_insert(marks_of("{Char(byte)}"), key) == key
+  }
+
+  // A word processor swaps these in as she types.
+  is_plain = marks_of("“‘–—’”") == marks_of("\"'--'\"")
+  expect is_plain
+}
+
 expect lettering("Zoë’s café pen") == "ZOE'S CAFE PEN"
