@@ -44,6 +44,6 @@ The brief leaves these open. Each has the answer that the program gives today.
 - A run that's cut short may leave old and new frames mixed, and no worksheet. A power cut just after
   a run may lose its frames too. Running it again mends both.
 - The frames don't show the mystery strip, so they can be played to the class.
-- The frames' labels have only Latin capitals, digits and common punctuation, and show a box for
+- The frames' labels have only Latin capitals, digits and ASCII punctuation, and show a box for
   anything else. Long names are cut short in the pictures, where each pen also has its number.
 - With more than six pens, the worksheet is one longer page, with the mystery repeated in each row.

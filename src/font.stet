@@ -60,5 +60,26 @@ table rows_of(letter: Char) -> Str {
   '#'  => ".#.#. .#.#. ##### .#.#. ##### .#.#. .#.#."
   '&'  => ".##.. #..#. #.#.. .#... #.#.# #..#. .##.#"
   '\'' => "..#.. ..#.. ..... ..... ..... ..... ....."
+  '"'  => ".#.#. .#.#. ..... ..... ..... ..... ....."
+  '`'  => ".#... ..#.. ..... ..... ..... ..... ....."
+  '!'  => "..#.. ..#.. ..#.. ..#.. ..#.. ..... ..#.."
+  '?'  => ".###. #...# ....# ...#. ..#.. ..... ..#.."
+  ','  => "..... ..... ..... ..... ..... ..#.. .#..."
+  ';'  => "..... ..... ..#.. ..... ..... ..#.. .#..."
+  '*'  => "..... #.#.# .###. ##### .###. #.#.# ....."
+  '='  => "..... ..... ##### ..... ##### ..... ....."
+  '<'  => "...#. ..#.. .#... #.... .#... ..#.. ...#."
+  '>'  => ".#... ..#.. ...#. ....# ...#. ..#.. .#..."
+  '['  => ".###. .#... .#... .#... .#... .#... .###."
+  ']'  => ".###. ...#. ...#. ...#. ...#. ...#. .###."
+  '{'  => "...## ..#.. ..#.. .#... ..#.. ..#.. ...##"
+  '}'  => "##... ..#.. ..#.. ...#. ..#.. ..#.. ##..."
+  '\\' => "#.... #.... .#... ..#.. ...#. ....# ....#"
+  '|'  => "..#.. ..#.. ..#.. ..#.. ..#.. ..#.. ..#.."
+  '_'  => "..... ..... ..... ..... ..... ..... #####"
+  '^'  => "..#.. .#.#. #...# ..... ..... ..... ....."
+  '~'  => "..... ..... .#... #.#.# ...#. ..... ....."
+  '$'  => "..#.. .#### #.#.. .###. ..#.# ####. ..#.."
+  '@'  => ".###. #...# #.### #.#.# #.### #.... .###."
   else => "..... ##### #...# #...# #...# ##### ....."
 }
