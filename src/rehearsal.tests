@@ -51,3 +51,22 @@ test "there's a mystery whenever any trial allows one, and it has no twin" (pens
   expect (rehearsal.puzzle is not none) == (most_fair > 0)
   if rehearsal.puzzle is some(made) { expect pens.count(pen => pen == pens[made.mystery]) == 1 }
 }
+
+type FewParts = Int where 1 <= it <= 1000
+
+// The proof that the mystery has no twin only covers recipes that are written alike.
+test "the same mixture in another order or amount is never the mystery" (
+  shares: [(SampleDye, FewParts); 3],
+  times: FewParts,
+) {
+  var text = "liquid Water: 1 minute\nliquid Oil: 3 minutes\n"
+  var written = List<Text>(), scaled = List<Text>()
+  for at, (dye, parts) in shares {
+    text.add("{dye_line("{at}", dye)}\n")
+    written.push("{parts} parts {at}")
+    scaled.push("{parts * times} parts {at}")
+  }
+
+  text.add("pen First: {written.join(", ")}\npen Second: {scaled.reversed().join(", ")}\n")
+  expect rehearse(lab.parse(text), 3, none).puzzle is none
+}
