@@ -11,7 +11,8 @@ best tell the pens apart, and makes an animation and a "which pen wrote the note
 `--minutes` is the longest that the class can wait, 20 unless you say. `--mystery` names the mystery
 pen, which is otherwise the hardest one that can still be identified. The folder gets:
 
-- `frames/00.ppm` to `frames/60.ppm`: the clearest trial, evenly spaced from its start to its stop.
+- `frames/00.ppm` to `frames/60.ppm`: the clearest trial, evenly spaced from its start to its stop,
+  to the second.
 - `worksheet.svg`: the mystery strip beside each pen's, with questions. Up to six pens fit on an A4
   page, life size.
 - `answer-key.txt`, which is also printed: how each liquid did, when to stop, each band's height and
@@ -36,7 +37,8 @@ file or the command, and 3 if it couldn't save.
     pen Fineliner: 2 parts sky blue, 1 part rose
 
 A dye that clings 0% rides with the wet edge, and one that clings 100% stays on the line. If you've
-measured a dye's Rf, its cling is 100 × (1 − Rf).
+measured a dye's Rf, its cling is 100 × (1 − Rf). The key's Rf comes out lower than yours, by a
+little on a full strip, and by more if the liquid has only climbed a centimeter or two.
 
 ## How it decides
 
@@ -62,14 +64,16 @@ Proved, for any lab:
   is up, and at no other time. Each trial is scored on its own strips, by the counts and differences
   above, and none has a better score than the one picked.
 - **The mystery.** On the strips of the picked trial, it differs by at least 25 points from every
-  other pen and from blank paper. Whatever the points say, no other pen has its recipe, and each has
-  a plainly different color from it at some height. It's the pen that you named, or else the hardest
+  other pen and from blank paper. No other pen lists the same dyes and parts in the same order, and
+  each has a different color from it at some height. It's the pen that you named, or else the hardest
   one that's fair. A pen is refused only if it falls short of those 25 points. If you named none and
   there's no mystery, then no liquid and half minute within your time has one.
 - **What the pictures are drawn from.** Each of the 61 frames is given the picked liquid's name, its
   time, and the strips as they are at that time in that liquid. The worksheet is given the picked
   liquid and stop, and the strips on which the mystery was judged. It's only saved after its frames
   and its key. Drawing them, and the files' names, are only tested.
+- **Your lab file.** No file is replaced or removed until the system has said that it isn't the lab
+  file.
 
 In these proofs, a trial's strips are what the program's own model gives when it runs each pen up a
 new strip, and points are its own measure. The proofs don't say that either is true to life, or that
@@ -80,6 +84,8 @@ Only tested:
 - Reading the lab file and the options, and passing them on to the rehearsal.
 - How high the edge and the bands climb, the mixing of colors, and that the points agree with the
   eye on sample inks.
+- That two pens with the same mixture, listed in another order or with all the parts multiplied, are
+  never the mystery.
 - That of two trials which tie in everything, or two pens that are equally hard, the first wins.
 - The drawing. The tests read the frames and the worksheet back, and check their headings, their
   rulers, and each strip's number, name and colors.
