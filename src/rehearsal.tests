@@ -1,3 +1,5 @@
+import ./trace
+
 // There are few choices, so that twins, ties and invisible inks come up often.
 table Hue | text: Str {
   red     | "red"
@@ -69,4 +71,19 @@ test "the same mixture in another order or amount is never the mystery" (
 
   text.add("pen First: {written.join(", ")}\npen Second: {scaled.reversed().join(", ")}\n")
   expect rehearse(lab.parse(text), 3, none).puzzle is none
+}
+
+test "two waterproof inks that both leave a black line aren't a mystery" {
+  listed = lab.parse("""
+    liquid Water: 1 minute
+    dye Soot: #383838, 100% in water
+    dye Lemon: #fade28, 100% in water
+    dye Green: #20a868, 100% in water
+    pen Marker: 1 part soot
+    pen Biro: 11 parts lemon, 1 part green
+    """)
+  rehearsal = rehearse(listed, 1, none)
+  lines = rehearsal.looks.map(look => look.cells[trace.ink_line])
+  expect lines.map(color => (color.red, color.green, color.blue)) == [(0, 0, 0), (26, 26, 0)]
+  expect rehearsal.puzzle?.mystery is none
 }
