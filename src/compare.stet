@@ -1,5 +1,5 @@
 // Whether a student could tell two strips apart by eye.
-import ./look { Look, Shade }
+import ./look { Look, Rgb, Shade }
 import ./strip { height }
 import ./trace { cells_per_mm }
 
@@ -57,8 +57,14 @@ pub proof fn is_symmetric(a: Look, b: Look) {
 // Is there no height at which the two strips have plainly different colors?
 pub spec fn looks_alike(a: Look, b: Look) -> Bool {
   every cell in 0..height {
-    distance(look.shade_of(a.cells[cell]), look.shade_of(b.cells[cell])) <= least_change
+    (is_black(a.cells[cell]) and is_black(b.cells[cell]))
+      or distance(look.shade_of(a.cells[cell]), look.shade_of(b.cells[cell])) <= least_change
   }
+}
+
+// Would a student call this black, whatever the measure says?
+spec fn is_black(color: Rgb) -> Bool {
+  color.red <= 0x33 and color.green <= 0x33 and color.blue <= 0x33
 }
 
 // Returns how far the color of a cell is from the closest one at about that height on `other`.
