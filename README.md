@@ -46,10 +46,11 @@ Each pen's line holds a million whole units of dye, on a strip of half-millimete
 slows as it rises. Dye in the wet layer rises with it and drifts a little, and the paper keeps taking
 its share into the fixed layer. So bands part, but they also widen and fade.
 
-Every half minute, each pair of strips is compared by color, allowing for 2 mm of misalignment. The
-clearest trial has the most pens that can be told from all the others and from blank paper. Ties go
-to the most pairs told apart, then the largest difference in the weakest of those pairs, then the
-largest total difference, and then the shorter wait.
+Every half minute, each pair of strips is compared by color, allowing for 2 mm of misalignment.
+Colors as dark as #333333 all count as the same black. The clearest trial has the most pens that can
+be told from all the others and from blank paper. Ties go to the most pairs told apart, then the
+largest difference in the weakest of those pairs, then the largest total difference, and then the
+shorter wait.
 
 ## What's proved, and what's tested
 
@@ -65,9 +66,10 @@ Proved, for any lab:
   above, and none has a better score than the one picked.
 - **The mystery.** On the strips of the picked trial, it differs by at least 25 points from every
   other pen and from blank paper. No other pen lists the same dyes and parts in the same order, and
-  each has a different color from it at some height. It's the pen that you named, or else the hardest
-  one that's fair. A pen is refused only if it falls short of those 25 points. If you named none and
-  there's no mystery, then no liquid and half minute within your time has one.
+  each has a different color from it at some height where they aren't both black. It's the pen that
+  you named, or else the hardest one that's fair. A pen is refused only if it falls short of those 25
+  points. If you named none and there's no mystery, then no liquid and half minute within your time
+  has one.
 - **What the pictures are drawn from.** Each of the 61 frames is given the picked liquid's name, its
   time, and the strips as they are at that time in that liquid. The worksheet is given the picked
   liquid and stop, and the strips on which the mystery was judged. It's only saved after its frames

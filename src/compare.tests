@@ -1,4 +1,5 @@
-import ./helpers { look_of }
+import ./helpers { look_afresh, look_of }
+import ./lab
 
 fn is_told_apart(a: Str, b: Str, seconds: strip.Seconds = 600) -> Bool {
   (first, second) = (look_of(a, seconds), look_of(b, seconds))
@@ -24,6 +25,18 @@ test "a thin, vivid band of a light color shows against blank paper" {
   expect is_told_apart("1 part aqua", "1 part filler", 30)
 }
 
+test "a waterproof line of a deep color is told from a black one" {
+  listed = lab.parse("""
+    liquid Water: 1 minute
+    dye Soot: black, 100% in water
+    dye Paint: {each("#f40000", "#00f400", "#0000f4")}, 100% in water
+    pen Black: 1 part soot
+    pen Colored: 1 part paint
+    """)
+  (black, colored) = (look_afresh(listed, 0, 0, 30), look_afresh(listed, 1, 0, 30))
+  expect difference(black, colored) >= points_needed
+}
+
 test "a band that's only 3 mm higher isn't enough" {
   expect not is_told_apart("1 part magenta", "1 part nudged magenta")
 }
@@ -36,7 +49,7 @@ test "black inks are only told apart once they have separated" {
 }
 
 test "a line of black against white earns the points that its size and contrast give" {
-  // Black is 100 hundredths from white, which is 95 beyond the least, and the line is 2 mm thick.
-  expect difference(look_of("1 part soot", 0), Look.blank()) == (2 * 95 * 95).isqrt()
+  // Printed black is 67.9 hundredths from white, or 62.9 beyond the least. The line is 2 mm thick.
+  expect difference(look_of("1 part soot", 0), Look.blank()) == (2 * 629 * 629 / 100).isqrt()
   expect difference(look_of("1 part filler"), Look.blank()) == 0
 }

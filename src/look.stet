@@ -8,6 +8,10 @@ const full_color_units = 20_000.0
 // No real dye stops all the light. Without this, a trace of a pure color would look like a lot.
 const least_light = 0.02
 
+// Even black print reflects some 3% of the light, so no channel looks darker than this on paper.
+// Oklab would count the shades below it as far apart.
+const printed_black: u8 = 0x33
+
 pub data Rgb { red: u8, green: u8, blue: u8 }
 
 pub const white = Rgb { red: 255, green: 255, blue: 255 }
@@ -16,7 +20,11 @@ pub const white = Rgb { red: 255, green: 255, blue: 255 }
 pub data Shade { lightness: i16, green_to_red: i16, blue_to_yellow: i16 }
 
 pub fn shade_of(color: Rgb) -> Shade {
-  (lightness, a, b) = colors.rgb(color.red, color.green, color.blue).to_oklab()
+  (lightness, a, b) = colors.rgb(
+    max(color.red, printed_black),
+    max(color.green, printed_black),
+    max(color.blue, printed_black),
+  ).to_oklab()
   Shade {
     lightness: thousandths(lightness),
     green_to_red: thousandths(a),

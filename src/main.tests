@@ -8,6 +8,11 @@ import ./readers { strips_on, words_on }
 
 const black_pens: [u8] = embed "../examples/black-pens.txt"
 
+// With less lemon, the example is clearest before its second liquid has reached the top.
+fn paler_pens() -> Text {
+  black_pens.utf8_lossy().replace("3 parts lemon", "2 parts lemon")
+}
+
 // The first two pens have different dyes that look the same.
 const twins = """
   liquid Water: 2 minutes
@@ -32,6 +37,7 @@ const pair = """
 fn with_labs(scene: fn()) {
   files: List<(Text, Text)> = [
     ("black", black_pens.utf8_lossy()),
+    ("paler", paler_pens()),
     ("twins", twins),
     ("trio", twins + "pen Odd one: 1 part soot"),
     ("pair", pair),
@@ -46,7 +52,7 @@ test "the report gives the trial, each pen's bands, and the mystery" with scenar
     The best stop in each liquid, within 20 minutes. It takes 25 points to tell two strips apart.
 
     Liquid  Stop  Distinct pens  Distinct pairs     Weakest
-    Water   2:00         1 of 3          2 of 3  244 points
+    Water   2:00         1 of 3          2 of 3  212 points
 
     Use Water, and stop at 2:00, when the wet edge is 100 mm above the ink line.
 
@@ -56,7 +62,7 @@ test "the report gives the trial, each pen's bands, and the mystery" with scenar
     2. Second can't be told from First (0 points).
        Pink  1,000,000 units  49 mm  Rf 0.49
 
-    3. Odd one is most like Second (244 points).
+    3. Odd one is most like Second (212 points).
        Soot  1,000,000 units  0 mm  Rf 0.00
 
     The mystery is pen 3, Odd one.
@@ -69,7 +75,7 @@ test "the report gives the trial, each pen's bands, and the mystery" with scenar
 
 test "the example's pens are clearest in salt water, if there's time" with scenarios {
   with_labs(() => {
-    expect run_command("black out").stdout.contains("Use Salt water, and stop at 15:00,")
+    expect run_command("black out").stdout.contains("Use Salt water, and stop at 16:00,")
     expect run_command("black out --minutes 2").stdout.contains("Use Salt water, and stop at 2:00,")
   })
 }
@@ -113,10 +119,10 @@ test "the frames run from the start to the stop" with scenarios {
 }
 
 test "each frame shows the trial in the key, at the time on its clock" with scenarios {
-  listed = lab.parse(black_pens.utf8_lossy())
+  listed = lab.parse(paler_pens())
   with_labs(() => {
     // The mystery isn't used below, so the frames can't give it away.
-    key = run_command(each("black out", "black out --mystery marker")).stdout
+    key = run_command(each("paler out", "paler out --mystery marker")).stdout
     expect key.contains("Use Salt water, and stop at 15:00,")
     for number in 0..=60 {
       now = 15 * number
@@ -142,11 +148,11 @@ test "the worksheet's mystery is the pen that the saved key names" with scenario
   })
 }
 
-// The example's best liquid isn't its first, and its best stop isn't the time limit.
+// This lab's best liquid isn't its first, and its best stop isn't the last that's tried.
 test "the worksheet names the trial in the key, and shows each pen as it is then" with scenarios {
-  listed = lab.parse(black_pens.utf8_lossy())
+  listed = lab.parse(paler_pens())
   with_labs(() => {
-    key = run_command("black out --mystery rollerball").stdout
+    key = run_command("paler out --mystery rollerball").stdout
     expect key.contains("Use Salt water, and stop at 15:00, when the wet edge is 96.5 mm above")
 
     sheet = read_file("out/worksheet.svg") else panic("there's no worksheet")
