@@ -5,7 +5,8 @@ The brief leaves these open. Each has the answer that the program gives today.
 
 - **When can two pens be told apart?** When their strips differ to the eye. The colors are compared,
   and not the recipes, so two different dyes of one color that cling alike count as the same. The
-  threshold is a judgment, and hasn't been tried on students.
+  threshold is a judgment, and so is how dark a color has to be to count as black. Neither has been
+  tried on students, or with a real printer.
 - **Is a mixture given in units or in proportions?** In proportions. Every pen's line of ink holds a
   million units, so pressing harder with the same ink never makes a different pen.
 - **Isn't the dry ink ahead of the wet edge at the start?** The clock starts at the moment when the
