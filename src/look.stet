@@ -1,6 +1,6 @@
 // What a strip looks like. The comparison and every picture take their colors from here.
 import colors { Color }
-import ./strip { Strip, height }
+import ./strip { Band, Strip, height }
 
 // A cell with this much of one dye has exactly the color that the lab file gives it.
 const full_color_units = 20_000.0
@@ -51,8 +51,17 @@ pub type Look {
 pub fn Look.of(strip: Strip) -> Look {
   claim result.edge == strip.edge
 
-  cells = List.filled_by(height, cell => color_of(strip, cell))
-  Look { edge: strip.edge, shades: cells.map(color => shade_of(color)), cells }
+  Look.of_dyes(strip.bands, strip.edge)
+}
+
+// Returns how a strip would look with just this dye on it, lying where it does.
+pub fn Look.alone(dye: Band) -> Look { Look.of_dyes([dye], dye.trace.edge()) }
+
+fn Look.of_dyes(bands: [Band], edge: Size) -> Look {
+  proved require every band in bands { band.trace.edge() == edge }
+
+  cells = List.filled_by(height, cell => color_of(bands, cell))
+  Look { edge, shades: cells.map(color => shade_of(color)), cells }
 }
 
 // Returns a strip with no ink on it.
@@ -60,21 +69,21 @@ pub fn Look.blank() -> Look {
   Look { edge: 0, cells: List.filled(height, white), shades: List.filled(height, shade_of(white)) }
 }
 
-fn color_of(strip: Strip, cell: Size) -> Rgb {
-  if strip.bands.all(band => band.trace.units_in(cell) == 0) { return white }
+fn color_of(bands: [Band], cell: Size) -> Rgb {
+  if bands.all(band => band.trace.units_in(cell) == 0) { return white }
 
   Rgb {
-    red: brightness(strip, cell, color => color.red()),
-    green: brightness(strip, cell, color => color.green()),
-    blue: brightness(strip, cell, color => color.blue()),
+    red: brightness(bands, cell, color => color.red()),
+    green: brightness(bands, cell, color => color.green()),
+    blue: brightness(bands, cell, color => color.blue()),
   }
 }
 
 // Each dye lets through a share of the light that the others leave (the Beer-Lambert law), which is
 // why a thick mixture looks black.
-fn brightness(strip: Strip, cell: Size, channel: fn(Color) -> u8) -> u8 {
+fn brightness(bands: [Band], cell: Size, channel: fn(Color) -> u8) -> u8 {
   var light = 1.0
-  for band in strip.bands {
+  for band in bands {
     passed = colors.srgb_to_linear(F64(channel(band.color)) / 255.0)
     light *= max(passed, least_light).pow(F64(band.trace.units_in(cell)) / full_color_units)
   }

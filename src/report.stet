@@ -63,7 +63,7 @@ fn verdict(rehearsal: Rehearsal, pen: Size) -> Text {
 // Lists a strip's dyes from the top down. Rf is a band's height as a share of the wet edge's.
 fn bands(strip: Strip) -> Text {
   var rows = List<List<Text>>()
-  for band in strip.bands.sorted_by(listed => Int(listed.trace.cling)) {
+  for band in strip.by_cling() {
     noun = if band.trace.units == 1 { "unit" } else { "units" }
     var row: List<Text> = [" ", band.dye, "{band.trace.units.with_commas()} {noun}"]
     if band.trace.height_mm() is some(height) {

@@ -107,6 +107,9 @@ pub fn Strip.new(lab: Lab, pen: Size, liquid: Size) -> Strip {
   Strip { minutes: lab.liquids[liquid].minutes, seconds: 0, edge: ink_top, bands }
 }
 
+// Returns the dyes in the key's order, in which the one that clings least is first.
+pub fn Strip.by_cling(self) -> List<Band> { @bands.sorted_by(band => Int(band.trace.cling)) }
+
 // Lets the liquid climb until the clock shows `stop`.
 pub fn Strip.run_until(edit self, stop: Seconds) {
   require stop >= @seconds

@@ -113,10 +113,15 @@ fn Trace.drift(edit self) {
 pub fn Trace.height_mm(self) -> F64? {
   if @units == 0 { return none }
 
+  @total_height_mm() / F64(@units)
+}
+
+// Adds up how far each unit is above the ink line.
+pub fn Trace.total_height_mm(self) -> F64 {
   var moment = 0.0
   for cell in 0..@edge() {
     moment += F64(@units_in(cell)) * (F64(cell - ink_line) + 0.5)
   }
 
-  moment / F64(@units * cells_per_mm)
+  moment / F64(cells_per_mm)
 }
