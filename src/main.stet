@@ -58,7 +58,7 @@ fn save(rehearsal: Rehearsal, key: Str, folder: Path, lab_file: cli.File) {
   // The worksheet is given the puzzle that the key answers, and the trial that it was judged on.
   claim before worksheet.svg(pens, puzzle, liquid_name, stop) {
     pens == rehearsal.lab.pens
-      and rehearsal.puzzle == puzzle
+      and rehearsal.puzzles.first() == puzzle
       and liquid_name == rehearsal.lab.liquids[rehearsal.best.liquid].name
       and stop == rehearsal.best.stop
   }
@@ -74,7 +74,7 @@ fn save(rehearsal: Rehearsal, key: Str, folder: Path, lab_file: cli.File) {
     save_frames returned _ and last io.save(_, bytes, _) returned _ and bytes == key.bytes
   }
 
-  claim if succeeds and rehearsal.puzzle is not none {
+  claim if succeeds and rehearsal.puzzles.size > 0 {
     last worksheet.svg returned page
       and last io.save(_, bytes, _) returned _
       and bytes == page.bytes
@@ -89,7 +89,7 @@ fn save(rehearsal: Rehearsal, key: Str, folder: Path, lab_file: cli.File) {
   save_frames(rehearsal, "{folder}/frames", lab_file)
   spare_lab(lab_file, key_file)
   io.save(key_file, key)
-  if rehearsal.puzzle is some(puzzle) {
+  if rehearsal.puzzles.first() is some(puzzle) {
     io.save(
       sheet,
       worksheet.svg(rehearsal.lab.pens, puzzle, rehearsal.liquid_name(), rehearsal.best.stop),
@@ -150,7 +150,7 @@ fn run(options: Options) {
 
   io.write_stdout(key) catch e { fail Failure.write_failed("{e}") }
 
-  if rehearsal.puzzle is none {
+  if rehearsal.puzzles.is_empty() {
     fail Failure.no_mystery(
       if wanted is some(pen) {
         "{listed.pens[pen].name} can't be told apart in the clearest trial, so it can't be the mystery"

@@ -1,4 +1,4 @@
-// Which pen may be the mystery.
+// Which pens may be a mystery, and which worksheet gets each.
 import ./compare { difference, looks_alike, points_needed }
 import ./look { Look }
 
@@ -62,51 +62,80 @@ pub fn closest_rival(looks: [Look], pen: Size) -> Rival {
 
 pub fn Rival.is_told_apart(self) -> Bool { @points >= points_needed }
 
-// Returns none if the pen can't be told apart.
-pub fn Puzzle.about(looks: [Look], pen: Size) -> Puzzle? {
-  require pen < looks.size
-  claim (result is not none) == is_fair(looks, pen)
-  claim if result is some(puzzle) { puzzle.mystery == pen and puzzle.looks == looks }
-
-  if not closest_rival(looks, pen).is_told_apart() { return none }
-
-  Puzzle { looks: copy looks, mystery: pen }
+// Is pen `a` harder to identify than `b`, or as hard and listed first?
+pub spec fn is_harder(looks: [Look], a: Size, b: Size) -> Bool {
+  a < looks.size
+    and b < looks.size
+    and a != b
+    and (closest_rival(looks, a).points, a) < (closest_rival(looks, b).points, b)
 }
 
-// Returns the pen that's hardest to identify, among those that can be. A tie goes to the first.
-pub fn hardest_fair_pen(looks: [Look]) -> Size? {
-  claim if result is some(pen) {
-    is_fair(looks, pen)
+// Returns the pens that can be identified, hardest first.
+fn fair_pens(looks: [Look]) -> List<Size> {
+  claim every pen: Size { result.has(pen) == is_fair(looks, pen) }
+  claim every later in 0..result.size {
+    every earlier in 0..later { is_harder(looks, result[earlier], result[later]) }
+  }
+
+  rivals = List.filled_by(looks.size, pen => closest_rival(looks, pen))
+  List
+    .filled_by(looks.size, pen => Size(pen))
+    .filter(pen => rivals[pen].is_told_apart())
+    .sorted_by(pen => rivals[pen].points)
+}
+
+// Returns the pens in the order that they're dealt, or no pens if the wanted one isn't fair.
+fn line_up(looks: [Look], wanted: Size?) -> List<Size> {
+  fair = fair_pens(looks)
+  first = wanted else return fair
+  if not fair.has(first) { return [] }
+
+  [first] + fair.filter(pen => pen != first)
+}
+
+// Returns a puzzle for each worksheet, or no puzzles if there's no fair mystery.
+pub fn deal(looks: [Look], wanted: Size?, sheets: Size) -> List<Puzzle> {
+  require sheets > 0
+  claim result.size == 0 or result.size == sheets
+  claim every made in result { made.looks == looks }
+  claim if wanted is some(pen) {
+    if result.size > 0 { result[0].mystery == pen } else { not is_fair(looks, pen) }
   } else {
-    every pen in 0..looks.size { not is_fair(looks, pen) }
+    result.size > 0 or every pen in 0..looks.size { not is_fair(looks, pen) }
   }
 
-  claim if result is some(pen) {
-    every other in 0..looks.size {
-      if is_fair(looks, other) {
-        closest_rival(looks, pen).points <= closest_rival(looks, other).points
+  claim deals_hardest_first(result, looks, wanted)
+  claim shares_only_when_all_are_used(result, looks)
+
+  line = line_up(looks, wanted)
+  if line.is_empty() { return [] }
+
+  List.filled_by(sheets, sheet => Puzzle { looks: copy looks, mystery: line[sheet % line.size] })
+}
+
+// Is the pen the mystery of a worksheet before this one?
+pub spec fn is_dealt_before(puzzles: [Puzzle], pen: Int, sheet: Int) -> Bool {
+  any earlier in 0..puzzles.size { earlier < sheet and puzzles[earlier].mystery == pen }
+}
+
+// Apart from the wanted pen, is none dealt until every harder one that's fair has been?
+pub spec fn deals_hardest_first(puzzles: [Puzzle], looks: [Look], wanted: Size?) -> Bool {
+  every sheet, made in puzzles {
+    every pen in 0..looks.size {
+      if wanted != made.mystery and is_fair(looks, pen) and is_harder(looks, pen, made.mystery) {
+        is_dealt_before(puzzles, pen, sheet)
       }
     }
   }
+}
 
-  var hardest: Size? = none, fewest_points = 0
-  for pen in 0..looks.size {
-    invariant if hardest is some(held) {
-      is_fair(looks, held) and fewest_points == closest_rival(looks, held).points
-    }
-
-    invariant every other in 0..pen {
-      if is_fair(looks, other) {
-        hardest is not none and fewest_points <= closest_rival(looks, other).points
+// Is no pen dealt a second time until every fair one has been dealt?
+pub spec fn shares_only_when_all_are_used(puzzles: [Puzzle], looks: [Look]) -> Bool {
+  every sheet, made in puzzles {
+    every pen in 0..looks.size {
+      if is_fair(looks, pen) and is_dealt_before(puzzles, made.mystery, sheet) {
+        is_dealt_before(puzzles, pen, sheet)
       }
     }
-
-    rival = closest_rival(looks, pen)
-    if rival.is_told_apart() and (hardest is none or rival.points < fewest_points) {
-      hardest = pen
-      fewest_points = rival.points
-    }
   }
-
-  hardest
 }

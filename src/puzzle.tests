@@ -12,6 +12,10 @@ table Ink   | recipe: Str                       | appearance: Str {
 
 fn looks_of(inks: [Ink]) -> List<Look> { inks.map(ink => look_of(ink.recipe, 120)) }
 
+fn dealt(looks: [Look], wanted: Size?, sheets: Size) -> List<Size> {
+  deal(looks, wanted, sheets).map(made => made.mystery)
+}
+
 test "a pen can be the mystery just when it shows, and no other looks like it" {
   inks = [each(Ink.all), each(Ink.all), each(Ink.all)]
   looks = looks_of(inks)
@@ -19,16 +23,30 @@ test "a pen can be the mystery just when it shows, and no other looks like it" {
   for pen, ink in inks {
     is_unique = inks.count(other => other.appearance == ink.appearance) == 1
     if is_unique and ink.appearance != "nothing" { fair.push(pen) }
-    expect (Puzzle.about(looks, pen) is not none) == fair.has(pen)
+    expect dealt(looks, pen, 1) == fair.filter(other => other == pen)
   }
 
-  if hardest_fair_pen(looks) is some(pen) { expect fair.has(pen) } else { expect fair.is_empty() }
+  expect Set.of(dealt(looks, none, 3)) == Set.of(fair)
 }
 
 test "the mystery is the fair pen with the closest rival" {
   looks = looks_of([:magenta, :double, :green, :orange])
-  expect hardest_fair_pen(looks) == 3
+  expect dealt(looks, none, 1) == [3]
   expect closest_rival(looks, 0).pen == 1
+}
+
+// Orange and magenta are each other's closest rival, so they tie.
+test "pens are dealt hardest first, with ties in their listed order, and then over again" {
+  looks = looks_of([:green, :orange, :invisible, :magenta])
+  expect dealt(looks, none, 2) == [1, 3]
+  expect dealt(looks, none, 7) == [1, 3, 0, 1, 3, 0, 1]
+}
+
+test "a named pen moves to the front, and if it isn't fair nothing is dealt" {
+  looks = looks_of([:green, :orange, :invisible, :magenta])
+  expect dealt(looks, 0, 5) == [0, 1, 3, 0, 1]
+  expect dealt(looks, 3, 5) == [3, 1, 0, 3, 1]
+  expect dealt(looks, 2, 5).is_empty()
 }
 
 expect closest_rival(looks_of([:invisible, :green]), 0) == Rival { pen: none, points: 0 }

@@ -1,4 +1,5 @@
-// The whole experiment: every trial, the clearest one's strips, and the mystery.
+// The whole experiment: every trial, the clearest one's strips, and the mysteries.
+import ./group { GroupCount }
 import ./lab { Lab, Minutes }
 import ./look { Look }
 import ./puzzle { Puzzle, is_fair }
@@ -13,42 +14,53 @@ pub type Rehearsal {
   pub readonly best: Trial,
   pub readonly strips: List<Strip>,  // One for each pen, at the best trial's stop.
   pub readonly looks: List<Look>,
-  pub readonly puzzle: Puzzle?,
+  pub readonly groups: GroupCount?,    // This is none if the whole class has one worksheet.
+  pub readonly puzzles: List<Puzzle>,  // One for each worksheet.
 }
   claim trial.are_all_trials(@trials, @lab, @time_limit)
   claim every tried in @trials { trial.has_own_score(tried, @lab) }
   claim @trials.has(@best) and @best.stop <= @time_limit * 60
   claim every other in @trials { not trial.is_better(other, @best) }
-  // The puzzle is judged on the strips of the trial that she's told to run.
+  // The puzzles are judged on the strips of the trial that she's told to run.
   claim are_strips_of(@strips, @lab, @best.liquid, @best.stop)
   claim are_looks_of(@looks, @lab, @best.liquid, @best.stop)
-  claim if @puzzle is some(made) { made.looks == @looks }
-  // No other pen is filled with the mystery's ink.
-  claim if @puzzle is some(made) {
+  claim every made in @puzzles { made.looks == @looks }
+  // No other pen is filled with a mystery's ink.
+  claim every made in @puzzles {
     every other, pen in @lab.pens {
       if other != made.mystery { pen.recipe != @lab.pens[made.mystery].recipe }
     }
   }
+  // Every group gets a mystery if any does, and none share one while a fair pen goes unused.
+  claim @puzzles.size == 0 or @puzzles.size == (@groups else 1)
+  claim puzzle.shares_only_when_all_are_used(@puzzles, @looks)
 
-// `wanted` is the pen that the teacher asked to have as the mystery, if she named one.
-pub fn rehearse(lab: Lab, time_limit: Minutes, wanted: Size?) -> Rehearsal {
-  claim result.lab == lab and result.time_limit == time_limit
+// `wanted` is the pen that the teacher asked to have as the first mystery, if she named one.
+pub fn rehearse(
+  lab: Lab,
+  time_limit: Minutes,
+  wanted: Size?,
+  groups: GroupCount? = none,
+) -> Rehearsal {
+  claim result.lab == lab and result.time_limit == time_limit and result.groups == groups
 
   // She gets the pen that she named if it's fair, and never another in its place.
   claim if wanted is some(pen) {
-    if result.puzzle is some(made) { made.mystery == pen } else { not is_fair(result.looks, pen) }
+    if result.puzzles.size > 0 {
+      result.puzzles[0].mystery == pen
+    } else {
+      not is_fair(result.looks, pen)
+    }
   }
 
-  claim if wanted is none and result.puzzle is some(made) {
-    puzzle.hardest_fair_pen(result.looks) == made.mystery
-  }
+  claim puzzle.deals_hardest_first(result.puzzles, result.looks, wanted)
 
-  claim if wanted is none and result.puzzle is none {
+  claim if wanted is none and result.puzzles.is_empty() {
     every pen in 0..lab.pens.size { not is_fair(result.looks, pen) }
   }
 
   // She's never left with no mystery when some other liquid or stop would have given her one.
-  claim if wanted is none and result.puzzle is none {
+  claim if wanted is none and result.puzzles.is_empty() {
     every liquid: Size {
       every stop: Seconds {
         if trial.is_allowed(lab, time_limit, liquid, stop) {
@@ -66,8 +78,7 @@ pub fn rehearse(lab: Lab, time_limit: Minutes, wanted: Size?) -> Rehearsal {
   best = trial.clearest(trials)
   var strips = trial.start(lab, best.liquid)
   looks = trial.looks_at(edit strips, best.stop)
-  mystery = wanted else puzzle.hardest_fair_pen(looks)
-  made = if mystery is some(pen) { Puzzle.about(looks, pen) } else { none }
+  puzzles = puzzle.deal(looks, wanted, groups else 1)
   proof trial.counts_fair_pens(best, lab, looks)
   prove every tried in trials {
     every others: List<Look> {
@@ -87,7 +98,7 @@ pub fn rehearse(lab: Lab, time_limit: Minutes, wanted: Size?) -> Rehearsal {
     replay.same_ink_looks_the_same(looks, lab, best.liquid, best.stop, a, b)
   }
 
-  Rehearsal { lab, time_limit, trials, best, strips, looks, puzzle: made }
+  Rehearsal { lab, time_limit, trials, best, strips, looks, groups, puzzles }
 }
 
 pub fn Rehearsal.liquid_name(self) -> Str { @lab.liquids[@best.liquid].name }

@@ -43,15 +43,15 @@ test "there's a mystery whenever any trial allows one, and it has no twin" (pens
   for (liquid, stop) in [(0, 30), (0, 60), (1, 30), (1, 60), (1, 90), (1, 120)] {
     var strips = trial.start(rehearsal.lab, liquid)
     looks = trial.looks_at(edit strips, stop)
-    most_fair = max(most_fair, [0, 1, 2].count(pen => Puzzle.about(looks, pen) is not none))
+    most_fair = max(most_fair, [0, 1, 2].count(pen => puzzle.deal(looks, pen, 1).size == 1))
     if (liquid, stop) == (rehearsal.best.liquid, rehearsal.best.stop) {
       expect looks == rehearsal.looks
     }
   }
 
   expect rehearsal.best.score.distinct_pens == most_fair
-  expect (rehearsal.puzzle is not none) == (most_fair > 0)
-  if rehearsal.puzzle is some(made) { expect pens.count(pen => pen == pens[made.mystery]) == 1 }
+  expect (rehearsal.puzzles.size == 1) == (most_fair > 0)
+  for made in rehearsal.puzzles { expect pens.count(pen => pen == pens[made.mystery]) == 1 }
 }
 
 type FewParts = Int where 1 <= it <= 1000
@@ -70,7 +70,7 @@ test "the same mixture in another order or amount is never the mystery" (
   }
 
   text.add("pen First: {written.join(", ")}\npen Second: {scaled.reversed().join(", ")}\n")
-  expect rehearse(lab.parse(text), 3, none).puzzle is none
+  expect rehearse(lab.parse(text), 3, none).puzzles.is_empty()
 }
 
 test "two waterproof inks that both leave a black line aren't a mystery" {
@@ -85,5 +85,5 @@ test "two waterproof inks that both leave a black line aren't a mystery" {
   rehearsal = rehearse(listed, 1, none)
   lines = rehearsal.looks.map(look => look.cells[trace.ink_line])
   expect lines.map(color => (color.red, color.green, color.blue)) == [(0, 0, 0), (26, 26, 0)]
-  expect rehearsal.puzzle?.mystery is none
+  expect rehearsal.puzzles.is_empty()
 }

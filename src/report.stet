@@ -16,7 +16,7 @@ pub fn text(rehearsal: Rehearsal) -> Text {
     sections.push(verdict(rehearsal, pen) + bands(rehearsal.strips[pen]))
   }
 
-  if rehearsal.puzzle is some(made) {
+  if rehearsal.puzzles.first() is some(made) {
     sections.push(
       "The mystery is pen {made.mystery + 1}, {rehearsal.lab.pens[made.mystery].name}.\n"
     )

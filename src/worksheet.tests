@@ -1,4 +1,5 @@
 import ./helpers { lab_of, look_of }
+import ./puzzle { deal }
 import ./readers { strips_on }
 
 const recipes: List<Str> = [
@@ -13,7 +14,7 @@ const recipes: List<Str> = [
 
 fn sheet(pens: Size, mystery: Size, name: Str = "Biro") -> Text {
   looks = recipes[..pens].map(recipe => look_of(recipe, 150))
-  puzzle = Puzzle.about(looks, mystery) else panic("these pens can be told apart")
+  [puzzle] = deal(looks, mystery, 1) else panic("these pens can be told apart")
   svg(lab_of(recipes[..pens]).pens.map(pen => Pen { ..pen, name }), puzzle, name, 150)
 }
 
@@ -29,7 +30,7 @@ test "only the mystery strip's own colors depend on the answer" {
 test "in every row, each strip has its own pen's number, name and colors" {
   mystery = each(0, 3, 6)
   looks = recipes.map(recipe => look_of(recipe, 150))
-  puzzle = Puzzle.about(looks, mystery) else panic("these pens can be told apart")
+  [puzzle] = deal(looks, mystery, 1) else panic("these pens can be told apart")
   strips = strips_on(svg(lab_of(recipes).pens, puzzle, "Water", 150))
   expect strips.map(strip => strip.mark) == ["?", "1", "2", "3", "4", "5", "6", "?", "7"]
   for strip in strips {
