@@ -1,8 +1,10 @@
 // The teacher's report, which is also the answer key.
 import unicode
 import ./compare
+import ./group { Group }
 import ./puzzle
 import ./rehearsal { Rehearsal }
+import ./seen
 import ./strip { Seconds, Strip }
 import ./trace { cells_per_mm, ink_line }
 import ./trial
@@ -16,7 +18,12 @@ pub fn text(rehearsal: Rehearsal) -> Text {
     sections.push(verdict(rehearsal, pen) + bands(rehearsal.strips[pen]))
   }
 
-  if rehearsal.puzzles.first() is some(made) {
+  if rehearsal.groups is not none {
+    groups = List.filled_by(rehearsal.puzzles.size, at => Group(at))
+    for pen, sharing in groups.group_by(at => rehearsal.puzzles[at].mystery) {
+      sections.push("{group.heading(sharing)}\n{answers(rehearsal, pen)}")
+    }
+  } else if rehearsal.puzzles is [made] {
     sections.push(
       "The mystery is pen {made.mystery + 1}, {rehearsal.lab.pens[made.mystery].name}.\n"
     )
@@ -60,20 +67,36 @@ fn verdict(rehearsal: Rehearsal, pen: Size) -> Text {
   "{pen + 1}. {rehearsal.lab.pens[pen].name} {relation} {rival_name} ({points}).\n"
 }
 
-// Lists a strip's dyes from the top down. Rf is a band's height as a share of the wet edge's.
+// Lists a strip's dyes from the top down.
 fn bands(strip: Strip) -> Text {
   var rows = List<List<Text>>()
   for band in strip.by_cling() {
     noun = if band.trace.units == 1 { "unit" } else { "units" }
     var row: List<Text> = [" ", band.dye, "{band.trace.units.with_commas()} {noun}"]
-    if band.trace.height_mm() is some(height) {
-      // Drift can leave the middle of a band that hardly climbs a hair below the line.
-      shown = max(height, 0.0)
-      row.append(["{shown.to_fixed(0)} mm", "Rf {(shown / edge_mm(strip)).to_fixed(2)}"])
-    }
-
+    if band.trace.height_mm() is some(height) { row.append(measures(height, strip)) }
     rows.push(row)
   }
 
   unicode.format_table(rows, [:left, :left, :right, :right])
+}
+
+// Writes a band's height and its Rf, which is that height as a share of the wet edge's.
+fn measures(height: F64, strip: Strip) -> List<Text> {
+  // Drift can leave the middle of a band that hardly climbs a hair below the line.
+  shown = max(height, 0.0)
+  ["{shown.to_fixed(0)} mm", "Rf {(shown / edge_mm(strip)).to_fixed(2)}"]
+}
+
+// Answers the worksheet's four questions, for the groups whose mystery is this pen.
+fn answers(rehearsal: Rehearsal, pen: Size) -> Text {
+  strip = rehearsal.strips[pen]
+  visible = seen.bands(strip)
+  rows = visible.map(band => "{band.name()}: {measures(band.height_mm(), strip).join(", ")}")
+  """
+    1. {edge_mm(strip)} mm
+    2. {rows.join("\n   ")}
+    3. {visible[visible.size - 1].name()}
+    4. Pen {pen + 1}, {rehearsal.lab.pens[pen].name}
+
+    """
 }

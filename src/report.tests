@@ -43,3 +43,46 @@ test "each liquid's row has its own best stop, and Rf is measured against the we
   expect lines[10] == "Red 1,000,000 units 36 mm Rf 0.78"
   expect lines[13] == "Ruby 1,000,000 units 13 mm Rf 0.29"
 }
+
+test "with groups, the last line gives way to the answers for each pen dealt" {
+  listed = lab.parse("""
+    liquid Water: 12 minutes
+    dye Sky: #18a8e8, 10% in Water
+    dye Lemon: #fade28, 26% in Water
+    dye Rose: #f03c8c, 42% in Water
+    dye Green: #20a868, 58% in Water
+    dye Violet: #8040c0, 76% in Water
+    dye Soot: #383838, 100% in Water
+    dye Navy: #2848b8, 42% in Water
+    pen Rainbow: 1 part Soot, 1 part Violet, 1 part Green, 1 part Rose, 1 part Lemon, 1 part Sky
+    pen Plum: 2 parts Rose, 1 part Navy
+    """)
+  expected = """
+    Groups A, C
+    1. 71 mm
+    2. Rose + Navy: 41 mm, Rf 0.57
+    3. Rose + Navy
+    4. Pen 2, Plum
+
+    Group B
+    1. 71 mm
+    2. Sky: 63 mm, Rf 0.89
+       Lemon: 52 mm, Rf 0.73
+       Rose: 41 mm, Rf 0.57
+       Green: 29 mm, Rf 0.41
+       Violet: 17 mm, Rf 0.24
+       Soot: 0 mm, Rf 0.00
+    3. Soot
+    4. Pen 1, Rainbow
+
+    """
+  whole_class = text(rehearsal.rehearse(listed, 20, 1))
+  expect text(rehearsal.rehearse(listed, 20, 1, groups: 3))
+    == whole_class.trim_suffix("The mystery is pen 2, Plum.\n") + expected
+}
+
+test "with no fair mystery, groups make no difference to the report" {
+  listed = lab_of(["1 part green", "2 parts green"])
+  expect text(rehearsal.rehearse(listed, 1, none, groups: 2))
+    == text(rehearsal.rehearse(listed, 1, none))
+}
