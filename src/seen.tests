@@ -1,12 +1,18 @@
-import ./lab
+import ./helpers
+import ./lab { Lab }
 import ./strip { Seconds }
+import ./trace
 
 // Each dye is its color, which is also its name, then its cling and its parts.
-fn strip_of(dyes: [(Str, Int, Int)], seconds: Seconds = 60) -> Strip {
+fn lab_with(dyes: [(Str, Int, Int)]) -> Lab {
   var text = "liquid Water: 1 minute\n"
   for (color, cling, _) in dyes { text.add("dye {color}: {color}, {cling}% in water\n") }
   recipe = dyes.map(((color, _, parts)) => "{parts} parts {color}").join(", ")
-  var climbing = Strip(lab.parse("{text}pen One: {recipe}\npen Two: {recipe}"), 0, 0)
+  lab.parse("{text}pen One: {recipe}\npen Two: {recipe}")
+}
+
+fn strip_of(dyes: [(Str, Int, Int)], seconds: Seconds = 60) -> Strip {
+  var climbing = Strip(lab_with(dyes), 0, 0)
   climbing.run_until(seconds)
   climbing
 }
@@ -45,4 +51,55 @@ test "a dye alone looks as it does when the others are white" {
   mixed = strip_of([("red", 20, 1), ("blue", 25, 30)], seconds)
   expect Look.alone(mixed.bands[0])
     == Look.of(strip_of([("red", 20, 1), ("white", 25, 30)], seconds))
+}
+
+// Dyes of a few parts get too few units to show, or to climb as their cling says.
+type Weight = Int where 0 <= it <= 6
+type ShortTime = Int where 0 <= it <= 60
+data ModelBand { name: Text, units: Int, quarter_mms: Int }
+
+fn ModelBand.height_mm(self) -> F64 { F64(max(@quarter_mms, 0)) / F64(4 * @units) }
+
+test "the bands agree with a plain model" (samples: [(trace.Cling, Weight); 5], time: ShortTime) {
+  colors: List<Str> = ["red", "white", "gold", "snow", "navy"]
+  dyes = List.filled_by(5, at => (colors[at], Int(samples[at].0), Int(10).pow(samples[at].1)))
+  climbed = strip_of(dyes, time)
+
+  // To see a dye alone, this bleaches the others.
+  var showing = List<Int>(), present = List<Int>()
+  for at in [0, 1, 2, 3, 4].sorted_by(at => dyes[at].1) {
+    var listed = lab_with(dyes)
+    for other in 0..5 {
+      if other != at {
+        listed.pens[0].recipe[other].dye.color = climbed.bands[1].color
+      }
+    }
+
+    if difference(helpers.look_afresh(listed, 0, 0, time), Look.blank()) != 0 { showing.push(at) }
+    if climbed.bands[at].trace.units > 0 { present.push(at) }
+  }
+
+  var model = List<ModelBand>(), previous: Int? = none
+  for at in if showing.is_empty() { present } else { showing } {
+    var own = ModelBand { name: colors[at], units: 0, quarter_mms: 0 }
+    for cell in 0..climbed.edge {
+      own.units += climbed.bands[at].trace.units_in(cell)
+      own.quarter_mms += climbed.bands[at].trace.units_in(cell) * (2 * cell - 39)
+    }
+
+    printed = own.height_mm().to_fixed(0).to_int() else panic("a height is a number")
+    if previous is some(before) and (before - printed).abs() <= 5 {
+      edit band = model[model.size - 1]
+      band.name += " + {own.name}"
+      band.units += own.units
+      band.quarter_mms += own.quarter_mms
+    } else {
+      model.push(own)
+    }
+
+    previous = printed
+  }
+
+  expect bands(climbed).map(band => (band.name(), band.height_mm()))
+    == model.map(band => (band.name, band.height_mm())).sorted_by(band => -band.1)
 }
