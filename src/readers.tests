@@ -41,6 +41,20 @@ pub fn strips_on(svg: Str) -> List<PrintedStrip> {
   groups[1..].map(group => read_strip(svg, group.cut_text("</g>").0))
 }
 
+// Returns how far down the page each line to write on is, among the questions, if it starts at
+// `left`. The lines for question 2's heights start at 78.
+pub fn blanks_on(svg: Str, left: F64) -> List<F64> {
+  part = svg.split_text(`<g transform="translate(0 `).last() else panic("there are no questions")
+  top = part.cut(')').0.to_float() else panic("the questions have no place")
+  tags_in(part)
+    .filter(tag => tag.name == "line" and number(tag, "x1") == left)
+    .map(tag => top + number(tag, "y1"))
+}
+
+pub fn page_length(svg: Str) -> F64 {
+  attribute(tags_in(svg)[0], "height").trim_suffix("mm").to_float() else panic("it has no length")
+}
+
 fn read_strip(svg: Str, group: Str) -> PrintedStrip {
   [paper, ink, pencil, dashed, ..] = tags_in(group) else panic("a strip has missing parts")
   (left, width) = (number(paper, "x"), number(paper, "width"))

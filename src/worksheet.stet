@@ -2,10 +2,13 @@
 import markup
 import unicode
 import unicode/wrapping
+import ./group { Group }
 import ./lab { Pen }
 import ./look { Look, Rgb }
 import ./puzzle { Puzzle }
+import ./rehearsal { Rehearsal }
 import ./report
+import ./seen
 import ./strip { Seconds }
 import ./trace { cells_per_mm, ink_line }
 
@@ -26,7 +29,32 @@ const surface = 118  // Where the liquid stood.
 
 const label_columns = 13
 
-pub fn svg(pens: [Pen], puzzle: Puzzle, liquid_name: Str, stop: Seconds) -> Text {
+// Question 2 has a row for each band. Each one past the sixth makes the page longer.
+const usual_band_rows = 4
+const band_rows_on_a4 = 6
+
+// Returns how many rows question 2 has. It's the same for every group, so that the rows don't say
+// whose mystery is which.
+pub fn count_band_rows(rehearsal: Rehearsal) -> Size {
+  if rehearsal.groups is none { return usual_band_rows }
+
+  var rows = usual_band_rows
+  for puzzle in rehearsal.puzzles {
+    rows = max(rows, seen.bands(rehearsal.strips[puzzle.mystery]).size)
+  }
+
+  rows
+}
+
+// `owner` is none if the worksheet is for the whole class.
+pub fn svg(
+  pens: [Pen],
+  puzzle: Puzzle,
+  liquid_name: Str,
+  stop: Seconds,
+  owner: Group? = none,
+  band_rows: Size = usual_band_rows,
+) -> Text {
   require pens.size == puzzle.looks.size
 
   var inks: List<Html> = [gradient("mystery", puzzle.looks[puzzle.mystery])]
@@ -34,31 +62,37 @@ pub fn svg(pens: [Pen], puzzle: Puzzle, liquid_name: Str, stop: Seconds) -> Text
 
   rows = List.filled_by(pens.size.ceil_div(pens_per_row), row => strip_row(pens, puzzle, row))
   questions_top = heading_height + rows.size * row_height
-  page_height = questions_top + questions_height
+  overflow = max(band_rows - band_rows_on_a4, 0) * band_row_height(band_rows)
+  page_height = questions_top + questions_height + overflow
   page: Html = """
     <svg xmlns="http://www.w3.org/2000/svg" width="{page_width}mm" height="{page_height}mm"
       viewBox="0 0 {page_width} {page_height}" font-family="Helvetica, Arial, sans-serif"
       font-size="3.8" fill="#222">
     <defs>{inks}</defs>
     <rect width="{page_width}" height="{page_height}" fill="white"/>
-    {heading(liquid_name, stop)}
+    {heading(liquid_name, stop, owner)}
     {rows}
-    <g transform="translate(0 {questions_top})">{questions()}</g>
+    <g transform="translate(0 {questions_top})">{questions(band_rows)}</g>
     </svg>
 
     """
   page.xml()
 }
 
-fn heading(liquid_name: Str, stop: Seconds) -> Html {
+fn heading(liquid_name: Str, stop: Seconds, owner: Group?) -> Html {
   """
-    <text x="12" y="20" font-size="7.5" font-weight="bold">Which pen wrote the note?</text>
+    <text x="12" y="20" font-size="7.5" font-weight="bold">Which pen wrote the note?</text>{group_label(owner)}
     <text x="132" y="20">Name</text>{rule(144, 198, 20)}
     <text x="12" y="29">A line of each ink was drawn at 0 mm, and a liquid climbed the paper to the dashed line.</text>
     <text x="12" y="35">The mystery ink came from one of the numbered pens.</text>
     <text x="12" y="41"><tspan font-weight="bold">Time:</tspan> {report.clock(stop)}<tspan dx="8"
       font-weight="bold">Liquid:</tspan> {unicode.truncate(liquid_name, 60)}</text>
     """
+}
+
+fn group_label(owner: Group?) -> Html {
+  name = group.heading([owner else return ""])
+  "<text x='198' y='35' text-anchor='end' font-size='6' font-weight='bold'>{name}</text>"
 }
 
 // Draws a line to write on.
@@ -147,9 +181,17 @@ fn label(name: Str) -> List<Text> {
   lines.map(line => unicode.truncate(line, label_columns))
 }
 
-fn questions() -> Html {
+// Extra rows are closer together, so that six leave a margin that a printer can reach.
+fn band_row_height(band_rows: Size) -> Int {
+  if band_rows > usual_band_rows { 7 } else { 8 }
+}
+
+fn questions(band_rows: Size) -> Html {
+  step = band_row_height(band_rows)
+  last_row = 30 + (band_rows - 1) * step
+  (third, fourth) = (last_row + 12, last_row + 23)
   var blanks = List<Html>()
-  for y in 30..=54 by 8 {
+  for y in 30..=last_row by step {
     blanks.append([rule(18, 70, y), rule(78, 126, y), rule(134, 198, y)])
   }
 
@@ -161,8 +203,8 @@ fn questions() -> Html {
     <text x="134" y="21">Rf = height ÷ wet edge's height</text>
     </g>
     {blanks}
-    <text x="12" y="66">3. Which color clings to the paper most?</text>{rule(84, 126, 66)}
-    <text x="12" y="77">4. The mystery ink came from pen number</text>{rule(86, 100, 77)}
-    <text x="102" y="77">because</text>{rule(119, 198, 77)}{rule(18, 198, 86)}
+    <text x="12" y="{third}">3. Which color clings to the paper most?</text>{rule(84, 126, third)}
+    <text x="12" y="{fourth}">4. The mystery ink came from pen number</text>{rule(86, 100, fourth)}
+    <text x="102" y="{fourth}">because</text>{rule(119, 198, fourth)}{rule(18, 198, fourth + 9)}
     """
 }

@@ -1,6 +1,6 @@
 import ./helpers { lab_of, look_of }
 import ./puzzle { deal }
-import ./readers { strips_on }
+import ./readers { blanks_on, page_length, strips_on, words_on }
 
 const recipes: List<Str> = [
   "1 part magenta",
@@ -74,6 +74,31 @@ test "no strip covers another or runs off the page, and each row's ruler starts 
   }
 }
 
+fn group_sheet(pens: Size, owner: Group, band_rows: Size) -> Text {
+  looks = recipes[..pens].map(recipe => look_of(recipe, 150))
+  svg(lab_of(recipes[..pens]).pens, deal(looks, 0, 1)[0], "Water", 150, owner, band_rows)
+}
+
+test "the heading names the group, if there is one" {
+  expect words_on(group_sheet(2, 25, 4)).starts_with("Which pen wrote the note? Group Z Name ")
+  expect words_on(sheet(2, 0)).starts_with("Which pen wrote the note? Name ")
+}
+
+test "the questions make room for each band's row, and six pens with six rows fit on A4" {
+  (pens, rows) = (each(6, 7), each(4, 5, 6, 7, 17))
+  page = group_sheet(pens, 0, rows)
+  expect blanks_on(page, 78.0).size == rows
+  expect (page_length(page) == 297.0) == (pens <= 6 and rows <= 6)
+  expect page.contains("viewBox=\"0 0 210 {page_length(page)}\"")
+
+  // Each question's lines start at a place of their own.
+  var lines = [76.0, 78.0, 84.0, 86.0].flat_map(left => blanks_on(page, left))
+  lines.extend(blanks_on(page, 18.0).last_items(1))
+  expect lines.size == rows + 4
+  for at in 1..lines.size { expect lines[at] - lines[at - 1] >= 7.0 }
+  expect lines[rows + 3] <= page_length(page) - 10.0
+}
+
 test "a name can't add markup" {
   text = sheet(2, 0, "<b>R&D</b>")
   expect text.contains("&lt;b&gt;R&amp;D") and not text.contains("<b>")
@@ -81,3 +106,12 @@ test "a name can't add markup" {
 
 expect label("Mr Okafor's very best fountain pen from the staff room")
   == ["Mr Okafor's", "very best", "fountain pen…"]
+
+test "only the mysteries that are dealt to groups add rows" {
+  many =
+    "1 part cyan, 1 part quick magenta, 1 part green, 1 part magenta, 1 part yellow, 1 part soot"
+  listed = lab_of(["1 part green", many])
+  expect count_band_rows(rehearsal.rehearse(listed, 10, 0, groups: 1)) == 4
+  expect count_band_rows(rehearsal.rehearse(listed, 10, 0, groups: 2)) == 5
+  expect count_band_rows(rehearsal.rehearse(listed, 10, 1)) == 4
+}
