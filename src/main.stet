@@ -3,6 +3,7 @@ import cli
 import io
 import system
 import ./frame
+import ./group { Group, max_groups }
 import ./lab { Lab, Minutes }
 import ./rehearsal { Rehearsal, rehearse }
 import ./replay { are_looks_of, are_strips_of }
@@ -50,7 +51,30 @@ fn spare_lab(lab_file: cli.File, output: Path) {
   }
 }
 
-// An earlier run's worksheet goes first, and the new one is saved last, so that a worksheet is
+// `owner` is none if the worksheet is for the whole class.
+fn sheet_file(folder: Path, owner: Group?) -> Path {
+  if owner is some(at) {
+    "{folder}/worksheet-{group.letter(at)}.svg"
+  } else {
+    "{folder}/worksheet.svg"
+  }
+}
+
+// Removes every worksheet that an earlier run may have left.
+fn remove_sheets(folder: Path, lab_file: cli.File) {
+  for owner in 0..max_groups {
+    lettered = sheet_file(folder, owner)
+    spare_lab(lab_file, lettered)
+    io.remove(lettered, durable: false)
+  }
+
+  // This one syncs the folder even if it's missing, which makes all of the removals durable.
+  sheet = sheet_file(folder, none)
+  spare_lab(lab_file, sheet)
+  io.remove(sheet)
+}
+
+// An earlier run's worksheets go first, and the new one is saved last, so that a worksheet is
 // never left beside another run's answer key.
 fn save(rehearsal: Rehearsal, key: Str, folder: Path, lab_file: cli.File) {
   proved require key == report.text(rehearsal)
@@ -65,8 +89,13 @@ fn save(rehearsal: Rehearsal, key: Str, folder: Path, lab_file: cli.File) {
 
   claim before save_frames(shown, _, _) { shown == rehearsal }
 
-  // Nothing is replaced until the old worksheet is gone, even from a disk that loses power.
-  claim before io.save(_, _, _) { io.remove(durable: true) returned _ }
+  // Nothing is replaced until the old worksheets are gone, even from a disk that loses power.
+  claim before io.save(_, _, _) {
+    io.remove.calls.size == 27
+      and io.remove never failed
+      and last io.remove(_, durable) returned _
+      and durable
+  }
 
   // A worksheet is only made once its frames and its key are saved, and is made if there's a
   // puzzle.
@@ -84,8 +113,7 @@ fn save(rehearsal: Rehearsal, key: Str, folder: Path, lab_file: cli.File) {
   key_file: Path = "{folder}/answer-key.txt"
   io.make_folders(folder)
   _lock = io.lock("{folder}/")
-  spare_lab(lab_file, sheet)
-  io.remove(sheet)
+  remove_sheets(folder, lab_file)
   save_frames(rehearsal, "{folder}/frames", lab_file)
   spare_lab(lab_file, key_file)
   io.save(key_file, key)

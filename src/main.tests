@@ -176,6 +176,21 @@ test "a run with no mystery doesn't leave an earlier run's worksheet" with scena
   })
 }
 
+test "a run removes every lettered worksheet, and no other file" with scenarios {
+  letters = "ABCDEFGHIJKLMNOPQRSTUVWXYZ"
+  others: List<Str> = [
+    "worksheet-old.svg", "worksheet-a.svg", "worksheet-AA.svg", "worksheet-[.svg",
+    "worksheet-A.pdf",
+  ]
+  with_labs(() => {
+    for letter in letters.chars { write_file("out/worksheet-{letter}.svg", "old") }
+    for name in others { write_file("out/{name}", "hers") }
+    _ = run_command(each("pair out", "twins out"))
+    for letter in letters.chars { expect read_file("out/worksheet-{letter}.svg") is none }
+    for name in others { expect read_file("out/{name}") == "hers" }
+  })
+}
+
 // Checks that a worksheet in the folder, if there is one, has the mystery that the key there names.
 fn expect_no_wrong_key() {
   sheet = read_file("out/worksheet.svg") else return

@@ -13,7 +13,8 @@ expect_refused() {
   rm -rf out lab.txt
 }
 
-for name in worksheet.svg answer-key.txt frames/00.ppm frames/60.ppm; do
+for name in worksheet.svg worksheet-A.svg worksheet-Z.svg \
+    answer-key.txt frames/00.ppm frames/60.ppm; do
   mkdir -p out/frames
   cp "$example" "out/$name"
   expect_refused "out/$name"
