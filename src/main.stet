@@ -3,7 +3,7 @@ import cli
 import io
 import system
 import ./frame
-import ./group { Group, max_groups }
+import ./group { Group, GroupCount, max_groups }
 import ./lab { Lab, Minutes }
 import ./rehearsal { Rehearsal, rehearse }
 import ./replay { are_looks_of, are_strips_of }
@@ -19,6 +19,7 @@ data Options {
   out: cli.File,
   minutes: Minutes = 20,  // the longest that the class can wait
   mystery: Text?,         // the pen to use as the mystery, in place of the hardest fair one
+  groups: GroupCount?,    // make a worksheet for each of N groups, and answers to mark them by
 }
 
 Options is cli.Cli { lab as "LAB", out as "OUT", mystery as "--mystery PEN" }
@@ -74,15 +75,21 @@ fn remove_sheets(folder: Path, lab_file: cli.File) {
   io.remove(sheet)
 }
 
-// An earlier run's worksheets go first, and the new one is saved last, so that a worksheet is
+// An earlier run's worksheets go first, and the new ones are saved last, so that a worksheet is
 // never left beside another run's answer key.
 fn save(rehearsal: Rehearsal, key: Str, folder: Path, lab_file: cli.File) {
   proved require key == report.text(rehearsal)
 
-  // The worksheet is given the puzzle that the key answers, and the trial that it was judged on.
-  claim before worksheet.svg(pens, puzzle, liquid_name, stop) {
+  // Each worksheet is given its own group's puzzle, and the trial that it was judged on.
+  claim before worksheet.svg(pens, puzzle, liquid_name, stop, owner, _) {
     pens == rehearsal.lab.pens
-      and rehearsal.puzzles.first() == puzzle
+      and worksheet.svg.calls.size < rehearsal.puzzles.size
+      and puzzle == rehearsal.puzzles[worksheet.svg.calls.size]
+      and (if rehearsal.groups is none {
+        owner is none
+      } else {
+        owner is some(at) and at == worksheet.svg.calls.size
+      })
       and liquid_name == rehearsal.lab.liquids[rehearsal.best.liquid].name
       and stop == rehearsal.best.stop
   }
@@ -97,19 +104,19 @@ fn save(rehearsal: Rehearsal, key: Str, folder: Path, lab_file: cli.File) {
       and durable
   }
 
-  // A worksheet is only made once its frames and its key are saved, and is made if there's a
-  // puzzle.
-  claim before worksheet.svg(_, _, _, _) {
-    save_frames returned _ and last io.save(_, bytes, _) returned _ and bytes == key.bytes
+  // A worksheet is only made once its frames and its key are saved.
+  claim before worksheet.svg(_, _, _, _, _, _) {
+    save_frames returned _ and any io.save(_, bytes, _) returned _ { bytes == key.bytes }
   }
 
-  claim if succeeds and rehearsal.puzzles.size > 0 {
-    last worksheet.svg returned page
-      and last io.save(_, bytes, _) returned _
-      and bytes == page.bytes
+  // One is made and saved for every puzzle.
+  claim if succeeds { worksheet.svg.calls.size == rehearsal.puzzles.size }
+  claim if succeeds {
+    after worksheet.svg returned page {
+      any io.save(_, bytes, _) returned _ { bytes == page.bytes }
+    }
   }
 
-  sheet: Path = "{folder}/worksheet.svg"
   key_file: Path = "{folder}/answer-key.txt"
   io.make_folders(folder)
   _lock = io.lock("{folder}/")
@@ -117,11 +124,20 @@ fn save(rehearsal: Rehearsal, key: Str, folder: Path, lab_file: cli.File) {
   save_frames(rehearsal, "{folder}/frames", lab_file)
   spare_lab(lab_file, key_file)
   io.save(key_file, key)
-  if rehearsal.puzzles.first() is some(puzzle) {
-    io.save(
-      sheet,
-      worksheet.svg(rehearsal.lab.pens, puzzle, rehearsal.liquid_name(), rehearsal.best.stop),
+  band_rows = worksheet.count_band_rows(rehearsal)
+  for at, puzzle in rehearsal.puzzles {
+    owner: Group? = if rehearsal.groups is none { none } else { Group(at) }
+    sheet = sheet_file(folder, owner)
+    spare_lab(lab_file, sheet)
+    page = worksheet.svg(
+      rehearsal.lab.pens,
+      puzzle,
+      rehearsal.liquid_name(),
+      rehearsal.best.stop,
+      owner,
+      band_rows,
     )
+    io.save(sheet, page)
   }
 }
 
@@ -170,7 +186,7 @@ fn run(options: Options) {
 
   listed = read_lab(options.lab)
   wanted: Size? = if options.mystery is some(name) { find_pen(listed, name) } else { none }
-  rehearsal = rehearse(listed, options.minutes, wanted)
+  rehearsal = rehearse(listed, options.minutes, wanted, options.groups)
   key = report.text(rehearsal)
   save(rehearsal, key, options.out.path(), options.lab) catch io.Error(e) {
     fail Failure.write_failed(e.unquoted().text())

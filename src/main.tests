@@ -8,6 +8,8 @@ import ./readers { strips_on, words_on }
 
 const black_pens: [u8] = embed "../examples/black-pens.txt"
 
+const letters = "ABCDEFGHIJKLMNOPQRSTUVWXYZ"
+
 // With less lemon, the example is clearest before its second liquid has reached the top.
 fn paler_pens() -> Text {
   black_pens.utf8_lossy().replace("3 parts lemon", "2 parts lemon")
@@ -122,7 +124,9 @@ test "each frame shows the trial in the key, at the time on its clock" with scen
   listed = lab.parse(paler_pens())
   with_labs(() => {
     // The mystery isn't used below, so the frames can't give it away.
-    key = run_command(each("paler out", "paler out --mystery marker")).stdout
+    key = run_command(
+      each("paler out", "paler out --mystery marker", "paler out --groups 3")
+    ).stdout
     expect key.contains("Use Salt water, and stop at 15:00,")
     for number in 0..=60 {
       now = 15 * number
@@ -177,7 +181,6 @@ test "a run with no mystery doesn't leave an earlier run's worksheet" with scena
 }
 
 test "a run removes every lettered worksheet, and no other file" with scenarios {
-  letters = "ABCDEFGHIJKLMNOPQRSTUVWXYZ"
   others: List<Str> = [
     "worksheet-old.svg", "worksheet-a.svg", "worksheet-AA.svg", "worksheet-[.svg",
     "worksheet-A.pdf",
@@ -191,14 +194,57 @@ test "a run removes every lettered worksheet, and no other file" with scenarios 
   })
 }
 
-// Checks that a worksheet in the folder, if there is one, has the mystery that the key there names.
-fn expect_no_wrong_key() {
-  sheet = read_file("out/worksheet.svg") else return
-  key = read_file("out/answer-key.txt") else panic("the worksheet has no key")
+// Returns the pen that a student would match with a worksheet's mystery, as in "2, Black".
+fn solve(sheet: Str) -> Text {
   strips = strips_on(sheet)
   answers = strips[1..].filter(strip => strip.ink == strips[0].ink)
   expect answers.size == 1
-  expect key.ends_with("The mystery is pen {answers[0].mark}, {answers[0].name}.\n")
+  "{answers[0].mark}, {answers[0].name}"
+}
+
+fn saved_key() -> Text { read_file("out/answer-key.txt") else panic("there's no key") }
+
+fn saved_groups() -> Text {
+  letters.char_list()
+    .filter(letter => read_file("out/worksheet-{letter}.svg") is not none)
+    .map(letter => "{letter}")
+    .join("")
+}
+
+// Checks that each worksheet in the folder has the mystery that the key there gives for it.
+fn expect_no_wrong_key() {
+  if read_file("out/worksheet.svg") is some(sheet) {
+    expect saved_key().ends_with("The mystery is pen {solve(sheet)}.\n")
+  }
+
+  for letter in letters.chars {
+    sheet = read_file("out/worksheet-{letter}.svg") else continue
+    sections = saved_key()
+      .split_text("\n\n")
+      .filter(part => part.starts_with("Group") and part.lines()[0].contains(" {letter}"))
+    expect sections.size == 1 and sections[0].trim().ends_with("\n4. Pen {solve(sheet)}")
+    expect words_on(sheet).contains(" Group {letter} ")
+  }
+}
+
+test "each group's worksheet differs only in its letter and its mystery" with scenarios {
+  with_labs(() => {
+    printed = run_command("black out --minutes 5 --groups 7").stdout
+    expect saved_key() == printed and saved_groups() == "ABCDEFG"
+    expect_no_wrong_key()
+
+    var answers = List<Text>(), remainders = Set<Text>()
+    for letter in "ABCDEFG".chars {
+      sheet = read_file("out/worksheet-{letter}.svg") else panic("it was just listed")
+      answers.push(solve(sheet))
+      remainders.add(
+        sheet.replace("mystery' {ink_of(sheet, "mystery")}", "").replace("Group {letter}", "")
+      )
+    }
+
+    expect remainders.size == 1
+    expect Set.of(answers[..5]).size == 5 and answers[5..] == answers[..2]
+  })
 }
 
 test "whatever fails, a worksheet is never left beside another run's key" with scenarios {
@@ -287,5 +333,14 @@ test "bad input is refused with its reason" with scenarios {
     }
 
     expect run_command("trio out --minutes 0").exit_code == 2
+  })
+}
+
+test "the groups are a whole number from 1 to 26" with scenarios {
+  with_labs(() => {
+    for count in ["0", "27", "-1", "2.5", "two", "99999999999999999999", ""] {
+      outcome = run_command("pair out --groups {count}")
+      expect outcome.exit_code == 2 and outcome.stdout == "" and outcome.stderr.contains("--groups")
+    }
   })
 }
