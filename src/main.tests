@@ -4,7 +4,7 @@ import server/scenarios {
   wait, write_file,
 }
 import ./helpers { ink_of, look_afresh }
-import ./readers { strips_on, words_on }
+import ./readers { blanks_on, page_length, strips_on, words_on }
 
 const black_pens: [u8] = embed "../examples/black-pens.txt"
 
@@ -342,5 +342,54 @@ test "the groups are a whole number from 1 to 26" with scenarios {
       outcome = run_command("pair out --groups {count}")
       expect outcome.exit_code == 2 and outcome.stdout == "" and outcome.stderr.contains("--groups")
     }
+  })
+}
+
+// This has the labs below, and the report that each case should print.
+const golden = embed "golden/"
+
+table ClassSet | arguments: Str                             | exit_code: Int {
+  one_each     | "three.lab out --groups 3"                 | 0
+  named_first  | "three.lab out --minutes 5 --mystery marker --groups 2" | 0
+  dealt_again  | "copied.lab out --groups 5"                | 0
+  named_twin   | "copied.lab out --mystery copy --groups 2" | 1
+  joined_bands | "blend.lab out --groups 1"                 | 0
+  most_groups  | "rainbow.lab out --groups 26"              | 0
+  whole_class  | "rainbow.lab out"                          | 0
+}
+
+test "the owner's class sets print the keys that she gave" with scenarios {
+  sample = each(ClassSet.all)
+  scenarios.run(main, autostart: false, files: golden, () => {
+    outcome = run_command(sample.arguments)
+    expect read_file("{sample.name}.txt") == outcome.stdout
+      and outcome.exit_code == sample.exit_code
+    expect_no_wrong_key()
+  })
+}
+
+test "a class set and a single worksheet replace each other" with scenarios {
+  scenarios.run(main, autostart: false, files: golden, () => {
+    write_file("out/worksheet.svg", "old")
+    expect run_command("rainbow.lab out --groups 26").exit_code == 0
+    expect read_file("out/worksheet.svg") is none
+    for letter in letters.chars {
+      sheet = read_file("out/worksheet-{letter}.svg") else panic("{letter} has no worksheet")
+      expect blanks_on(sheet, 78.0).size == 6 and page_length(sheet) == 297.0
+    }
+
+    expect run_command("rainbow.lab out").exit_code == 0
+    single = read_file("out/worksheet.svg") else panic("there's no worksheet")
+    expect saved_groups() == "" and blanks_on(single, 78.0).size == 4
+  })
+}
+
+test "with no fair mystery, groups get no worksheets and change nothing" with scenarios {
+  command = each("twins out", "trio out --mystery first")
+  with_labs(() => {
+    expect run_command("pair out --groups 3").exit_code == 0
+    outcome = run_command("{command} --groups 2")
+    expect saved_groups() == "" and read_file("out/worksheet.svg") is none
+    expect outcome.exit_code == 1 and outcome == run_command(command)
   })
 }
