@@ -275,6 +275,35 @@ test "a file that can't be saved is reported, and leaves no worksheet with a wro
   })
 }
 
+test "whatever fails, no group's worksheet is left beside another run's key" with scenarios {
+  with_labs(() => {
+    expect run_command("pair out --mystery red --groups 3").exit_code == 0
+    outcome = simulate(() => run_command("pair out --mystery black --groups 2"))
+    expect_no_wrong_key()
+    if outcome.exit_code == 0 {
+      expect saved_groups() == "AB" and saved_key() == outcome.stdout
+    }
+  })
+}
+
+test "a class set that's stopped at a file, and then loses power, has no wrong key" with scenarios {
+  name = each("worksheet-B.svg", "worksheet.svg", "frames/00.ppm", "answer-key.txt")
+  with_labs(() => {
+    expect run_command("pair out --mystery red --groups 3").exit_code == 0
+    main_host().edit_disk(disk => { disk.denied = ["out/{name}"] })
+    outcome = run_command("pair out --mystery black --groups 2")
+    expect outcome.exit_code == 3 and outcome.stderr.starts_with("inkclimb: out/{name}: ")
+
+    main_host().edit_disk(disk => {
+      disk.denied = []
+      disk.restart(0)
+    })
+
+    if not name.starts_with("worksheet") { expect saved_groups() == "" }
+    expect_no_wrong_key()
+  })
+}
+
 // test/at-once.sh races real processes, which doesn't always show a missing lock.
 test "a run waits for one that's still saving in its folder" with scenarios {
   with_labs(() => {

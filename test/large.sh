@@ -16,6 +16,9 @@ awk 'BEGIN {
 "$PROGRAM" many.txt many > printed
 [ "$(grep -c ' units ' printed)" -eq 90 ]
 [ "$(grep -o 'url(#pen-' many/worksheet.svg | wc -l)" -eq 30 ]
+"$PROGRAM" many.txt many --groups 26 > printed
+[ "$(ls many/worksheet* | wc -l)" -eq 26 ]
+[ "$(grep -o 'url(#pen-' many/worksheet-Z.svg | wc -l)" -eq 30 ]
 rm -r many
 
 cat > slow.txt <<'LAB'
