@@ -51,17 +51,15 @@ pub type Look {
 pub fn Look.of(strip: Strip) -> Look {
   claim result.edge == strip.edge
 
-  Look.of_dyes(strip.bands, strip.edge)
+  cells = List.filled_by(height, cell => color_of(strip.bands, cell))
+  Look { edge: strip.edge, shades: cells.map(color => shade_of(color)), cells }
 }
 
 // Returns how a strip would look with just this dye on it, lying where it does.
-pub fn Look.alone(dye: Band) -> Look { Look.of_dyes([dye], dye.trace.edge()) }
-
-fn Look.of_dyes(bands: [Band], edge: Size) -> Look {
-  proved require every band in bands { band.trace.edge() == edge }
-
+pub fn Look.alone(dye: Band) -> Look {
+  bands = [dye]
   cells = List.filled_by(height, cell => color_of(bands, cell))
-  Look { edge, shades: cells.map(color => shade_of(color)), cells }
+  Look { edge: dye.trace.edge(), shades: cells.map(color => shade_of(color)), cells }
 }
 
 // Returns a strip with no ink on it.

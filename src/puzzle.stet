@@ -86,6 +86,24 @@ fn fair_pens(looks: [Look]) -> List<Size> {
 
 // Returns the pens in the order that they're dealt, or no pens if the wanted one isn't fair.
 fn line_up(looks: [Look], wanted: Size?) -> List<Size> {
+  claim every pen in result { is_fair(looks, pen) }
+  claim if wanted is some(pen) {
+    if result.size > 0 { result[0] == pen } else { not is_fair(looks, pen) }
+  }
+
+  claim if wanted is none or result.size > 0 {
+    every pen in 0..looks.size {
+      if is_fair(looks, pen) { result.has(pen) }
+    }
+  }
+
+  claim every later in 0..result.size {
+    every earlier in 0..later {
+      result[earlier] != result[later]
+        and (wanted == result[earlier] or is_harder(looks, result[earlier], result[later]))
+    }
+  }
+
   fair = fair_pens(looks)
   first = wanted else return fair
   if not fair.has(first) { return [] }
@@ -110,7 +128,13 @@ pub fn deal(looks: [Look], wanted: Size?, sheets: Size) -> List<Puzzle> {
   line = line_up(looks, wanted)
   if line.is_empty() { return [] }
 
-  List.filled_by(sheets, sheet => Puzzle { looks: copy looks, mystery: line[sheet % line.size] })
+  puzzles =
+    List.filled_by(sheets, sheet => Puzzle { looks: copy looks, mystery: line[sheet % line.size] })
+  prove every at, pen in line {
+    if at < sheets { puzzles[at].mystery == pen }
+  }
+
+  puzzles
 }
 
 // Is the pen the mystery of a worksheet before this one?

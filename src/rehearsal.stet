@@ -98,6 +98,12 @@ pub fn rehearse(
     replay.same_ink_looks_the_same(looks, lab, best.liquid, best.stop, a, b)
   }
 
+  prove every made in puzzles {
+    every other in 0..looks.size {
+      if other != made.mystery { looks[other] != looks[made.mystery] }
+    }
+  }
+
   Rehearsal { lab, time_limit, trials, best, strips, looks, groups, puzzles }
 }
 

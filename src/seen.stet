@@ -46,14 +46,49 @@ spec fn times_in(seen: [SeenBand], dye: Band) -> Int {
 fn shows(dye: Band) -> Bool { difference(Look.alone(dye), Look.blank()) > 0 }
 
 fn kept_dyes(strip: Strip) -> List<Band> {
+  claim result.size > 0
+  claim if strip.bands.any(dye => shows(dye)) {
+    every dye in strip.bands {
+      result.count(other => other == dye)
+        == if shows(dye) { strip.bands.count(other => other == dye) } else { 0 }
+    }
+  }
+
   dyes = strip.by_cling()
   showing = dyes.filter(dye => shows(dye))
+  prove every dye in strip.bands {
+    dyes.count(other => other == dye) == strip.bands.count(other => other == dye)
+  }
+
+  prove every dye in strip.bands {
+    every other in dyes {
+      if other == dye { shows(other) == shows(dye) }
+    }
+  }
+
+  prove every dye in strip.bands {
+    if shows(dye) {
+      showing.count(other => other == dye) == dyes.count(other => other == dye)
+    }
+  }
+
+  prove every dye in strip.bands {
+    if not shows(dye) { showing.count(other => other == dye) == 0 }
+  }
+
   if showing.is_empty() { dyes.filter(dye => dye.trace.units > 0) } else { showing }
 }
 
 fn join_close(dyes: [Band]) -> List<SeenBand> {
+  claim if dyes.size > 0 { result.size > 0 }
+  claim every dye: Band { times_in(result, dye) == dyes.count(other => other == dye) }
+
   var joined = List<SeenBand>()
   for at, dye in dyes {
+    invariant every one: Band {
+      times_in(joined, one) == dyes[..at].count(other => other == one)
+    }
+
     if at > 0 and are_close(dyes[at - 1], dye) {
       joined[joined.size - 1].dyes.push(dye)
     } else {
