@@ -7,6 +7,7 @@ best tell the pens apart, and makes an animation and a "which pen wrote the note
     stet build
     tmp/main examples/black-pens.txt tmp/lesson
     tmp/main examples/black-pens.txt tmp/lesson --minutes 5 --mystery Rollerball
+    tmp/main examples/black-pens.txt tmp/lesson --groups 8
 
 `--minutes` is the longest that the class can wait, 20 unless you say. `--mystery` names the mystery
 pen, which is otherwise the hardest one that can still be identified. The folder gets:
@@ -20,6 +21,30 @@ pen, which is otherwise the hardest one that can still be identified. The folder
 
 It exits with 1 if there's no fair mystery (you then get no worksheet), 2 for a mistake in the lab
 file or the command, and 3 if it couldn't save.
+
+## A class set
+
+With `--groups N`, from 1 to 26, the folder gets `worksheet-A.svg`, `worksheet-B.svg` and so on, in
+place of `worksheet.svg`. The pens that are fair mysteries are dealt to the groups hardest first,
+starting over when they run out. A pen named by `--mystery` goes to group A. On every sheet, question
+2 has enough rows for the mystery with the most bands, and at least four. Up to six rows fit on A4.
+
+The key then ends with the answers for each pen that was dealt:
+
+    Groups A, D
+    1. 71 mm
+    2. Sky: 63 mm, Rf 0.89
+       Rose + Navy: 41 mm, Rf 0.57
+    3. Rose + Navy
+    4. Pen 2, Plum
+
+These are the bands that a student should see. A dye is left out if, alone, it would be 0 points from
+blank paper, unless that would leave none. A dye joins the band of the one before it if their heights
+in the key differ by 5 mm or less, and a band's height is the mean of all its units. **This is a rule
+of thumb, which may join bands that a student could part on a short run.**
+
+Every run that saves first removes `worksheet.svg` and `worksheet-A.svg` to `worksheet-Z.svg`, so
+rename one that you want to keep.
 
 ## The lab file
 
@@ -64,16 +89,21 @@ Proved, for any lab:
 - **The trial.** Every liquid is tried at every half minute, until it reaches the top or your time
   is up, and at no other time. Each trial is scored on its own strips, by the counts and differences
   above, and none has a better score than the one picked.
-- **The mystery.** On the strips of the picked trial, it differs by at least 25 points from every
+- **Each mystery.** On the strips of the picked trial, it differs by at least 25 points from every
   other pen and from blank paper. No other pen lists the same dyes and parts in the same order, and
-  each has a different color from it at some height where they aren't both black. It's the pen that
-  you named, or else the hardest one that's fair. A pen is refused only if it falls short of those 25
-  points. If you named none and there's no mystery, then no liquid and half minute within your time
-  has one.
+  each has a different color from it at some height where they aren't both black. The first is the pen
+  that you named, or else the hardest one that's fair. A pen is refused only if it falls short of
+  those 25 points. If you named none and there's no mystery, then no liquid and half minute within
+  your time has one.
+- **The dealing.** Every group gets a mystery if any does, and no pen is dealt twice until every fair
+  one has been dealt. Apart from the one that you named, harder pens are dealt first, and a tie goes
+  to the one that's listed first.
+- **The bands.** A strip has at least one. Each dye that shows is in exactly one of them, and a dye
+  that doesn't is in none, unless no dye shows. Judging which dyes show is only tested.
 - **What the pictures are drawn from.** Each of the 61 frames is given the picked liquid's name, its
-  time, and the strips as they are at that time in that liquid. The worksheet is given the picked
-  liquid and stop, and the strips on which the mystery was judged. It's only saved after its frames
-  and its key. Drawing them, and the files' names, are only tested.
+  time, and the strips as they are at that time in that liquid. Each worksheet is given the picked
+  liquid and stop, its group, that group's mystery, and the strips on which it was judged. It's only
+  made after the frames and the key are saved. Drawing them, and the files' names, are only tested.
 - **Your lab file.** No file is replaced or removed until the system has said that it isn't the lab
   file.
 
@@ -88,11 +118,14 @@ Only tested:
   eye on sample inks.
 - That two pens with the same mixture, listed in another order or with all the parts multiplied, are
   never the mystery.
-- That of two trials which tie in everything, or two pens that are equally hard, the first wins.
-- The drawing. The tests read the frames and the worksheet back, and check their headings, their
-  rulers, and each strip's number, name and colors.
-- The words and numbers in the key, that it names the worksheet's mystery, and that neither the
-  worksheet nor the frames give the answer away.
+- That of two trials which tie in everything, the first wins.
+- That once the fair pens run out, they're dealt again in the same order.
+- Which dyes join, and each band's name, height and place in the list.
+- The drawing. The tests read the frames and the worksheets back, and check their headings, their
+  rulers, question 2's rows, and each strip's number, name and colors.
+- The words and numbers in the key, that it names each worksheet's mystery, and that neither the
+  worksheets nor the frames give the answer away.
+- That a run removes all the old worksheets, and no other file.
 - That runs in one folder take turns, and that a crash, a power cut or a failing disk never leaves a
   worksheet beside another run's key. Each test run tries only a sample of those failures.
 
