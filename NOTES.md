@@ -3,18 +3,20 @@
 ## Open questions about the spec
 Each has the answer that the program gives today.
 
-- **Does a dye show if it can only be seen together with others?** No. Each is judged alone, so
-  several faint dyes at one height can tint the strip and be in no band of its answers, if another of
-  the pen's dyes shows by itself.
-- **May question 2's rows hint at the number of bands?** Yes. More than four rows tell the class that
-  some mystery has that many bands, and with one group it's theirs. That isn't counted as giving the
-  answer away.
+- **May a pen be the mystery if only its color tells it apart, and the sheets are gray?** No, by rule
+  3. With `--gray`, it's passed over in the dealing and refused by `--mystery`. The trial can't
+  change, so there may be no gray mystery even if another liquid or stop would have had one.
+- **Is "hardest first" judged in gray?** No. The order and each pen's points in the key are those at
+  the bench, in color, and the key doesn't mark a pen that was passed over.
+- **Do the groups' answers list a dye that vanishes in gray?** No. They're for marking the sheets, so
+  a pale dye is left out if it doesn't show there, though it would at the bench.
 
 ## Rules that must always hold
 1. No dye is ever lost or created. It's counted in whole units, and no count goes below zero.
 2. No color runs ahead of the wet edge.
 3. A pen whose bands can't be told from another's, or from blank paper, is never the mystery, for
-   the class or for any group.
+   the class or for any group. That goes both for the bench and for the worksheet as it's printed,
+   and a pen is only fair if it passes both.
 4. Every liquid is tried at every half minute. No liquid and stopping time that were tried tell the
    pens apart better than the ones picked, and those fit in the time that I have.
 5. Each worksheet's mystery strip is that of the pen that the key beside it gives for its group, even
@@ -24,10 +26,13 @@ Each has the answer that the program gives today.
 7. A run never replaces or removes its lab file.
 8. No two groups share a mystery while a fair pen goes unused.
 9. Every dye that shows on a mystery strip is in exactly one band of its answers.
+10. A gray worksheet has no color anywhere on it.
+11. `--gray` never changes the liquid, the stop or the frames.
 
 ## Other rules that a user would notice
 - Pens are told apart by their colors and not their recipes, so two dyes of one color that cling
-  alike count as the same. Color blindness and gray photocopies aren't allowed for.
+  alike count as the same. Color blindness isn't allowed for, and nor are gray photocopies of a
+  worksheet that was made without `--gray`.
 - A mixture is in proportions, so more of the same ink never makes a different pen.
 - The clock starts when the liquid has wetted the ink line, so no frame shows color on dry paper.
 - With no fair mystery, the frames and the report are still saved.
