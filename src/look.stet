@@ -16,6 +16,29 @@ pub data Rgb { red: u8, green: u8, blue: u8 }
 
 pub const white = Rgb { red: 255, green: 255, blue: 255 }
 
+// What a worksheet is printed in.
+pub type Palette = color | gray
+
+pub spec fn Rgb.is_gray(self) -> Bool { @red == @green and @green == @blue }
+
+// In gray, a color becomes the one that gives the same light.
+pub fn Rgb.printed_in(self, palette: Palette) -> Rgb {
+  claim if palette is :gray { result.is_gray() } else { result == self }
+  claim if self == white { result == white }
+
+  if palette is :color or self == white { return self }
+
+  level = level_of(0.2126 * light_of(@red) + 0.7152 * light_of(@green) + 0.0722 * light_of(@blue))
+  Rgb { red: level, green: level, blue: level }
+}
+
+// Undoes the sRGB curve, which `level_of` puts back.
+fn light_of(level: u8) -> F64 { colors.srgb_to_linear(F64(level) / 255.0) }
+
+fn level_of(light: F64) -> u8 {
+  u8((colors.linear_to_srgb(light) * 255.0).round().to_int_clamped(0, 255))
+}
+
 // A color in Oklab, in thousandths. Equal distances there look about equally different.
 pub data Shade { lightness: i16, green_to_red: i16, blue_to_yellow: i16 }
 
@@ -67,6 +90,17 @@ pub fn Look.blank() -> Look {
   Look { edge: 0, cells: List.filled(height, white), shades: List.filled(height, shade_of(white)) }
 }
 
+pub fn Look.printed_in(self, palette: Palette) -> Look {
+  claim result.edge == @edge
+  claim every cell, color in result.cells { color == @cells[cell].printed_in(palette) }
+  claim if palette is :color { result == self }
+
+  if palette is :color { return self }
+
+  cells = @cells.map(color => color.printed_in(palette))
+  Look { edge: @edge, shades: cells.map(color => shade_of(color)), cells }
+}
+
 fn color_of(bands: [Band], cell: Size) -> Rgb {
   if bands.all(band => band.trace.units_in(cell) == 0) { return white }
 
@@ -82,9 +116,9 @@ fn color_of(bands: [Band], cell: Size) -> Rgb {
 fn brightness(bands: [Band], cell: Size, channel: fn(Color) -> u8) -> u8 {
   var light = 1.0
   for band in bands {
-    passed = colors.srgb_to_linear(F64(channel(band.color)) / 255.0)
+    passed = light_of(channel(band.color))
     light *= max(passed, least_light).pow(F64(band.trace.units_in(cell)) / full_color_units)
   }
 
-  u8((colors.linear_to_srgb(light) * 255.0).round().to_int_clamped(0, 255))
+  level_of(light)
 }

@@ -54,3 +54,27 @@ test "every dye in a pen adds to the color of each cell that it's in" {
     expect (F64(color.blue) - light_through(dyes.map(dye => (dye.0.blue(), dye.1)))).abs() < 0.51
   }
 }
+
+fn gray(level: u8) -> Rgb { Rgb { red: level, green: level, blue: level } }
+
+expect Rgb { red: 0xf0, green: 0x3c, blue: 0x8c }.printed_in(:gray) == gray(0x86)
+expect Rgb { red: 0x18, green: 0xa8, blue: 0xe8 }.printed_in(:gray) == gray(0x9e)
+
+test "every gray stays as it is, from black to white" {
+  for level in 0..=255 { expect gray(u8(level)).printed_in(:gray) == gray(u8(level)) }
+}
+
+// This is the sRGB standard's own formula. The level may be between two whole ones.
+fn standard_light(level: F64) -> F64 {
+  share = level / 255.0
+  if share <= 0.04045 { share / 12.92 } else { ((share + 0.055) / 1.055).pow(2.4) }
+}
+
+test "a color becomes the nearest gray that gives the same light" (color: Rgb) {
+  light = 0.2126 * standard_light(F64(color.red))
+    + 0.7152 * standard_light(F64(color.green))
+    + 0.0722 * standard_light(F64(color.blue))
+  level = color.printed_in(:gray).red
+  expect color.printed_in(:gray) == gray(level)
+  expect standard_light(F64(level) - 0.5) <= light <= standard_light(F64(level) + 0.5)
+}
