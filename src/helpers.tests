@@ -13,6 +13,8 @@ const shelf = """
   dye Nudged magenta: #e03090, 47% in water
   dye Aqua: cyan, 0% in water
   dye Green: #20a868, 50% in water
+  dye Teal: #008888, 50% in water
+  dye Primrose: #ffff60, 20% in water
   dye Soot: #383838, 100% in water
   """
 

@@ -1,13 +1,17 @@
 // Which pens may be a mystery, and which worksheet gets each.
 import ./compare { difference, looks_alike, points_needed }
-import ./look { Look }
+import ./look { Look, Palette }
 
 // What a pen is most easily mistaken for. `pen` is none if its ink is too pale to see.
 pub data Rival { pen: Size?, points: Int }
 
-// A strip for each pen, one of which is the mystery. A worksheet can only be made from one of
-// these.
-pub type Puzzle { pub readonly looks: List<Look>, pub readonly mystery: Size }
+// A strip for each pen as it's printed, one of which is the mystery. A worksheet can only be made
+// from one of these.
+pub type Puzzle {
+  pub readonly palette: Palette,
+  pub readonly looks: List<Look>,
+  pub readonly mystery: Size,
+}
   claim @mystery < @looks.size
   // The mystery pen can be told from every other pen, and from blank paper.
   claim is_fair(@looks, @mystery)
@@ -22,6 +26,15 @@ pub spec fn is_fair(looks: [Look], pen: Int) -> Bool {
     and every other in 0..looks.size {
       if other != pen { difference(looks[pen], looks[other]) >= points_needed }
     }
+}
+
+// Is the pen fair at the bench, and still fair once the strips are printed?
+pub spec fn is_fair_in(looks: [Look], palette: Palette, pen: Int) -> Bool {
+  is_fair(looks, pen) and is_fair(as_printed(looks, palette), pen)
+}
+
+pub spec fn as_printed(looks: [Look], palette: Palette) -> [Look] {
+  if palette is :color { looks } else { looks.map(look => look.printed_in(palette)) }
 }
 
 pub fn closest_rival(looks: [Look], pen: Size) -> Rival {
@@ -70,30 +83,32 @@ pub spec fn is_harder(looks: [Look], a: Size, b: Size) -> Bool {
     and (closest_rival(looks, a).points, a) < (closest_rival(looks, b).points, b)
 }
 
-// Returns the pens that can be identified, hardest first.
-fn fair_pens(looks: [Look]) -> List<Size> {
-  claim every pen: Size { result.has(pen) == is_fair(looks, pen) }
+// Returns the pens that can be identified, starting with the one that's hardest at the bench.
+fn fair_pens(looks: [Look], palette: Palette) -> List<Size> {
+  claim every pen: Size { result.has(pen) == is_fair_in(looks, palette, pen) }
   claim every later in 0..result.size {
     every earlier in 0..later { is_harder(looks, result[earlier], result[later]) }
   }
 
   rivals = List.filled_by(looks.size, pen => closest_rival(looks, pen))
+  printed = looks.map(look => look.printed_in(palette))
   List
     .filled_by(looks.size, pen => Size(pen))
     .filter(pen => rivals[pen].is_told_apart())
+    .filter(pen => palette is :color or closest_rival(printed, pen).is_told_apart())
     .sorted_by(pen => rivals[pen].points)
 }
 
 // Returns the pens in the order that they're dealt, or no pens if the wanted one isn't fair.
-fn line_up(looks: [Look], wanted: Size?) -> List<Size> {
-  claim every pen in result { is_fair(looks, pen) }
+fn line_up(looks: [Look], palette: Palette, wanted: Size?) -> List<Size> {
+  claim every pen in result { is_fair_in(looks, palette, pen) }
   claim if wanted is some(pen) {
-    if result.size > 0 { result[0] == pen } else { not is_fair(looks, pen) }
+    if result.size > 0 { result[0] == pen } else { not is_fair_in(looks, palette, pen) }
   }
 
   claim if wanted is none or result.size > 0 {
     every pen in 0..looks.size {
-      if is_fair(looks, pen) { result.has(pen) }
+      if is_fair_in(looks, palette, pen) { result.has(pen) }
     }
   }
 
@@ -104,7 +119,7 @@ fn line_up(looks: [Look], wanted: Size?) -> List<Size> {
     }
   }
 
-  fair = fair_pens(looks)
+  fair = fair_pens(looks, palette)
   first = wanted else return fair
   if not fair.has(first) { return [] }
 
@@ -112,24 +127,32 @@ fn line_up(looks: [Look], wanted: Size?) -> List<Size> {
 }
 
 // Returns a puzzle for each worksheet, or no puzzles if there's no fair mystery.
-pub fn deal(looks: [Look], wanted: Size?, sheets: Size) -> List<Puzzle> {
+pub fn deal(looks: [Look], wanted: Size?, sheets: Size, palette: Palette = :color) -> List<Puzzle> {
   require sheets > 0
   claim result.size == 0 or result.size == sheets
-  claim every made in result { made.looks == looks }
-  claim if wanted is some(pen) {
-    if result.size > 0 { result[0].mystery == pen } else { not is_fair(looks, pen) }
-  } else {
-    result.size > 0 or every pen in 0..looks.size { not is_fair(looks, pen) }
+  claim every made in result {
+    made.palette == palette and made.looks == as_printed(looks, palette)
   }
 
-  claim deals_hardest_first(result, looks, wanted)
-  claim shares_only_when_all_are_used(result, looks)
+  claim if wanted is some(pen) {
+    if result.size > 0 { result[0].mystery == pen } else { not is_fair_in(looks, palette, pen) }
+  } else {
+    result.size > 0 or every pen in 0..looks.size { not is_fair_in(looks, palette, pen) }
+  }
 
-  line = line_up(looks, wanted)
+  claim deals_hardest_first(result, looks, palette, wanted)
+  claim shares_only_when_all_are_used(result, looks, palette)
+
+  line = line_up(looks, palette, wanted)
   if line.is_empty() { return [] }
 
-  puzzles =
-    List.filled_by(sheets, sheet => Puzzle { looks: copy looks, mystery: line[sheet % line.size] })
+  printed = looks.map(look => look.printed_in(palette))
+  puzzles = List.filled_by(sheets, sheet => Puzzle {
+    palette,
+    looks: printed,
+    mystery: line[sheet % line.size],
+  })
+
   prove every at, pen in line {
     if at < sheets { puzzles[at].mystery == pen }
   }
@@ -143,10 +166,17 @@ pub spec fn is_dealt_before(puzzles: [Puzzle], pen: Int, sheet: Int) -> Bool {
 }
 
 // Apart from the wanted pen, is none dealt until every harder one that's fair has been?
-pub spec fn deals_hardest_first(puzzles: [Puzzle], looks: [Look], wanted: Size?) -> Bool {
+pub spec fn deals_hardest_first(
+  puzzles: [Puzzle],
+  looks: [Look],
+  palette: Palette,
+  wanted: Size?,
+) -> Bool {
   every sheet, made in puzzles {
     every pen in 0..looks.size {
-      if wanted != made.mystery and is_fair(looks, pen) and is_harder(looks, pen, made.mystery) {
+      if wanted != made.mystery
+          and is_fair_in(looks, palette, pen)
+          and is_harder(looks, pen, made.mystery) {
         is_dealt_before(puzzles, pen, sheet)
       }
     }
@@ -154,10 +184,14 @@ pub spec fn deals_hardest_first(puzzles: [Puzzle], looks: [Look], wanted: Size?)
 }
 
 // Is no pen dealt a second time until every fair one has been dealt?
-pub spec fn shares_only_when_all_are_used(puzzles: [Puzzle], looks: [Look]) -> Bool {
+pub spec fn shares_only_when_all_are_used(
+  puzzles: [Puzzle],
+  looks: [Look],
+  palette: Palette,
+) -> Bool {
   every sheet, made in puzzles {
     every pen in 0..looks.size {
-      if is_fair(looks, pen) and is_dealt_before(puzzles, made.mystery, sheet) {
+      if is_fair_in(looks, palette, pen) and is_dealt_before(puzzles, made.mystery, sheet) {
         is_dealt_before(puzzles, pen, sheet)
       }
     }

@@ -50,3 +50,22 @@ test "a named pen moves to the front, and if it isn't fair nothing is dealt" {
 }
 
 expect closest_rival(looks_of([:invisible, :green]), 0) == Rival { pen: none, points: 0 }
+
+fn dealt_in(palette: Palette, recipes: [Str], wanted: Size?, sheets: Size) -> List<Size> {
+  looks = recipes.map(recipe => look_of(recipe))
+  deal(looks, wanted, sheets, palette).map(made => made.mystery)
+}
+
+test "pens that differ only in hue, or that vanish in gray, are never a gray mystery" {
+  recipes: List<Str> = [
+    "1 part magenta", "1 part teal", "1 part primrose", "1 part soot", "1 part cyan",
+  ]
+  for pen in 0..5 {
+    expect dealt_in(:color, recipes, pen, 1) == [pen]
+    expect dealt_in(:gray, recipes, pen, 1).is_empty() == (pen < 3)
+  }
+
+  still_fair = dealt_in(:color, recipes, none, 5).filter(pen => pen >= 3)
+  expect dealt_in(:gray, recipes, none, 4) == still_fair + still_fair
+  expect dealt_in(:gray, recipes[..3], none, 4).is_empty()
+}

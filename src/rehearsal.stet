@@ -1,8 +1,8 @@
 // The whole experiment: every trial, the clearest one's strips, and the mysteries.
 import ./group { GroupCount }
 import ./lab { Lab, Minutes }
-import ./look { Look }
-import ./puzzle { Puzzle, is_fair }
+import ./look { Look, Palette }
+import ./puzzle { Puzzle, is_fair, is_fair_in }
 import ./replay { are_looks_of, are_strips_of }
 import ./strip { Seconds, Strip }
 import ./trial { Trial }
@@ -13,7 +13,8 @@ pub type Rehearsal {
   pub readonly trials: List<Trial>,
   pub readonly best: Trial,
   pub readonly strips: List<Strip>,  // One for each pen, at the best trial's stop.
-  pub readonly looks: List<Look>,
+  pub readonly looks: List<Look>,    // These are in color, as at the bench.
+  pub readonly palette: Palette,
   pub readonly groups: GroupCount?,    // This is none if the whole class has one worksheet.
   pub readonly puzzles: List<Puzzle>,  // One for each worksheet.
 }
@@ -24,7 +25,9 @@ pub type Rehearsal {
   // The puzzles are judged on the strips of the trial that she's told to run.
   claim are_strips_of(@strips, @lab, @best.liquid, @best.stop)
   claim are_looks_of(@looks, @lab, @best.liquid, @best.stop)
-  claim every made in @puzzles { made.looks == @looks }
+  claim every made in @puzzles {
+    made.palette == @palette and made.looks == puzzle.as_printed(@looks, @palette)
+  }
   // No other pen is filled with a mystery's ink.
   claim every made in @puzzles {
     every other, pen in @lab.pens {
@@ -33,7 +36,7 @@ pub type Rehearsal {
   }
   // Every group gets a mystery if any does, and none share one while a fair pen goes unused.
   claim @puzzles.size == 0 or @puzzles.size == (@groups else 1)
-  claim puzzle.shares_only_when_all_are_used(@puzzles, @looks)
+  claim puzzle.shares_only_when_all_are_used(@puzzles, @looks, @palette)
 
 // `wanted` is the pen that the teacher asked to have as the first mystery, if she named one.
 pub fn rehearse(
@@ -41,26 +44,31 @@ pub fn rehearse(
   time_limit: Minutes,
   wanted: Size?,
   groups: GroupCount? = none,
+  palette: Palette = :color,
 ) -> Rehearsal {
   claim result.lab == lab and result.time_limit == time_limit and result.groups == groups
+  claim result.palette == palette
 
   // She gets the pen that she named if it's fair, and never another in its place.
   claim if wanted is some(pen) {
     if result.puzzles.size > 0 {
       result.puzzles[0].mystery == pen
     } else {
-      not is_fair(result.looks, pen)
+      not is_fair_in(result.looks, palette, pen)
     }
   }
 
-  claim puzzle.deals_hardest_first(result.puzzles, result.looks, wanted)
+  claim puzzle.deals_hardest_first(result.puzzles, result.looks, palette, wanted)
 
   claim if wanted is none and result.puzzles.is_empty() {
-    every pen in 0..lab.pens.size { not is_fair(result.looks, pen) }
+    every pen in 0..lab.pens.size { not is_fair_in(result.looks, palette, pen) }
   }
 
-  // She's never left with no mystery when some other liquid or stop would have given her one.
-  claim if wanted is none and result.puzzles.is_empty() {
+  // She's never left with no mystery when some other liquid or stop would have given her one,
+  // unless it was lost by printing in gray, which mustn't change the trial.
+  claim if wanted is none
+      and result.puzzles.is_empty()
+      and (palette is :color or result.best.score.distinct_pens == 0) {
     every liquid: Size {
       every stop: Seconds {
         if trial.is_allowed(lab, time_limit, liquid, stop) {
@@ -78,7 +86,7 @@ pub fn rehearse(
   best = trial.clearest(trials)
   var strips = trial.start(lab, best.liquid)
   looks = trial.looks_at(edit strips, best.stop)
-  puzzles = puzzle.deal(looks, wanted, groups else 1)
+  puzzles = puzzle.deal(looks, wanted, groups else 1, palette)
   proof trial.counts_fair_pens(best, lab, looks)
   prove every tried in trials {
     every others: List<Look> {
@@ -104,7 +112,7 @@ pub fn rehearse(
     }
   }
 
-  Rehearsal { lab, time_limit, trials, best, strips, looks, groups, puzzles }
+  Rehearsal { lab, time_limit, trials, best, strips, looks, palette, groups, puzzles }
 }
 
 pub fn Rehearsal.liquid_name(self) -> Str { @lab.liquids[@best.liquid].name }
