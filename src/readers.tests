@@ -55,6 +55,14 @@ pub fn page_length(svg: Str) -> F64 {
   attribute(tags_in(svg)[0], "height").trim_suffix("mm").to_float() else panic("it has no length")
 }
 
+// Returns every color that a worksheet fills or draws with, in order.
+pub fn paints_on(svg: Str) -> List<Rgb> {
+  tags_in(svg)
+    .flat_map(tag => ["fill", "stroke", "stop-color", "style"].filter_map(name => tag.get(name)))
+    .filter(paint => not paint.starts_with("url(#"))
+    .map(paint => rgb_of(paint.replace("white", "#ffffff")))
+}
+
 fn read_strip(svg: Str, group: Str) -> PrintedStrip {
   [paper, ink, pencil, dashed, ..] = tags_in(group) else panic("a strip has missing parts")
   (left, width) = (number(paper, "x"), number(paper, "width"))
@@ -86,7 +94,9 @@ fn gradient_stops(svg: Str, id: Str) -> List<html.Tag> {
 }
 
 fn rgb_of(text: Str) -> Rgb {
-  value = text.trim_prefix("#").parse_digits(16) else panic("{text} isn't a color")
+  digits = text.trim_prefix("#")
+  in_full = digits.char_list().map(digit => "{digit}".repeat(6 / digits.size)).join("")
+  value = in_full.parse_digits(16) else panic("{text} isn't a color")
   Rgb { red: u8(value >> 16), green: u8.wrap(value >> 8), blue: u8.wrap(value) }
 }
 

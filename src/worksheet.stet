@@ -4,7 +4,7 @@ import unicode
 import unicode/wrapping
 import ./group { Group }
 import ./lab { Pen }
-import ./look { Look, Rgb }
+import ./look { Look, Palette, Rgb }
 import ./puzzle { Puzzle }
 import ./rehearsal { Rehearsal }
 import ./report
@@ -28,6 +28,9 @@ const paper_width = 16
 const surface = 118  // Where the liquid stood.
 
 const label_columns = 13
+
+// The panel behind the mystery strip. Apart from this and the inks, the page is drawn in grays.
+const panel = Rgb { red: 0xe9, green: 0xed, blue: 0xf2 }
 
 // Question 2 has a row for each band. Each one past the sixth makes the page longer.
 const usual_band_rows = 4
@@ -72,7 +75,7 @@ pub fn svg(
     <rect width="{page_width}" height="{page_height}" fill="white"/>
     {heading(liquid_name, stop, owner)}
     {rows}
-    <g transform="translate(0 {questions_top})">{questions(band_rows)}</g>
+    <g transform="translate(0 {questions_top})">{questions(band_rows, puzzle.palette)}</g>
     </svg>
 
     """
@@ -127,9 +130,10 @@ fn strip_row(pens: [Pen], puzzle: Puzzle, row: Size) -> Html {
     strips.push(paper(middle, "pen-{at + 1}", puzzle.looks[at].edge, "{at + 1}", pens[at].name))
   }
 
+  panel_fill = hex(panel.printed_in(puzzle.palette))
   """
     <g transform="translate(0 {heading_height + row * row_height})">
-    <rect x="{mystery_x - 11}" y="-3" width="22" height="{surface + 13}" rx="2" fill="#e9edf2"/>
+    <rect x="{mystery_x - 11}" y="-3" width="22" height="{surface + 13}" rx="2" fill="{panel_fill}"/>
     {ruler()}
     {strips}
     </g>
@@ -186,7 +190,8 @@ fn band_row_height(band_rows: Size) -> Int {
   if band_rows > usual_band_rows { 7 } else { 8 }
 }
 
-fn questions(band_rows: Size) -> Html {
+fn questions(band_rows: Size, palette: Palette) -> Html {
+  (column, noun) = if palette is :gray { ("Shade", "band") } else { ("Color", "color") }
   step = band_row_height(band_rows)
   last_row = 30 + (band_rows - 1) * step
   (third, fourth) = (last_row + 12, last_row + 23)
@@ -199,11 +204,11 @@ fn questions(band_rows: Size) -> Html {
     <text x="12" y="3">1. How high did the wet edge climb?</text>{rule(76, 96, 3)}<text x="98" y="3">mm</text>
     <text x="12" y="13">2. Measure to the middle of each band that you can see on the mystery strip.</text>
     <g font-size="3.3" font-weight="bold">
-    <text x="18" y="21">Color</text><text x="78" y="21">Height in mm</text>
+    <text x="18" y="21">{column}</text><text x="78" y="21">Height in mm</text>
     <text x="134" y="21">Rf = height ÷ wet edge's height</text>
     </g>
     {blanks}
-    <text x="12" y="{third}">3. Which color clings to the paper most?</text>{rule(84, 126, third)}
+    <text x="12" y="{third}">3. Which {noun} clings to the paper most?</text>{rule(84, 126, third)}
     <text x="12" y="{fourth}">4. The mystery ink came from pen number</text>{rule(86, 100, fourth)}
     <text x="102" y="{fourth}">because</text>{rule(119, 198, fourth)}{rule(18, 198, fourth + 9)}
     """

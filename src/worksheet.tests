@@ -1,6 +1,6 @@
 import ./helpers { lab_of, look_of }
 import ./puzzle { deal }
-import ./readers { blanks_on, page_length, strips_on, words_on }
+import ./readers { blanks_on, page_length, paints_on, strips_on, words_on }
 
 const recipes: List<Str> = [
   "1 part magenta",
@@ -114,4 +114,28 @@ test "only the mysteries that are dealt to groups add rows" {
   expect count_band_rows(rehearsal.rehearse(listed, 10, 0, groups: 1)) == 4
   expect count_band_rows(rehearsal.rehearse(listed, 10, 0, groups: 2)) == 5
   expect count_band_rows(rehearsal.rehearse(listed, 10, 1)) == 4
+}
+
+// Leaves out the six digits of each color that's written with that many.
+fn without_paints(page: Str) -> List<Text> {
+  page.split('#').map(part => {
+    if part.first_bytes(6).parse_digits(16) is none { "{part}" } else { "{part[6..]}" }
+  })
+}
+
+test "a gray worksheet differs only in its colors, which are all gray, and in two words" {
+  (owner, rows): (Group?, Size) = each((none, 4), (1, 7))
+  looks = recipes.map(recipe => look_of(recipe, 150))
+  pens = lab_of(recipes).pens
+  colored = svg(pens, deal(looks, 3, 1, :color)[0], "Water", 150, owner, rows)
+  gray = svg(pens, deal(looks, 3, 1, :gray)[0], "Water", 150, owner, rows)
+  expect paints_on(gray).all(paint => paint.red == paint.green and paint.green == paint.blue)
+  expect paints_on(gray) == paints_on(colored).map(paint => paint.printed_in(:gray))
+
+  reworded = colored.replace(">Color<", ">Shade<").replace("Which color", "Which band")
+  expect without_paints(gray) == without_paints(reworded)
+  expect words_on(gray).contains(" Shade Height in mm ")
+  expect words_on(gray).contains(" 3. Which band clings to the paper most? ")
+  expect words_on(colored).contains(" Color Height in mm ")
+  expect words_on(colored).contains(" 3. Which color clings to the paper most? ")
 }
