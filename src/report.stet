@@ -53,8 +53,10 @@ fn liquids(rehearsal: Rehearsal) -> Text {
 }
 
 fn advice(rehearsal: Rehearsal) -> Text {
+  has_gray_sheets = rehearsal.palette is :gray and not rehearsal.puzzles.is_empty()
   "Use {rehearsal.liquid_name()}, and stop at {clock(rehearsal.best.stop)}, "
     + "when the wet edge is {edge_mm(rehearsal.strips[0])} mm above the ink line.\n"
+    + if has_gray_sheets { "The worksheets are in gray.\n" } else { "" }
 }
 
 fn edge_mm(strip: Strip) -> F64 { F64(strip.edge - ink_line) / F64(cells_per_mm) }
@@ -90,7 +92,7 @@ fn measures(height: F64, strip: Strip) -> List<Text> {
 // Answers the worksheet's four questions, for the groups whose mystery is this pen.
 fn answers(rehearsal: Rehearsal, pen: Size) -> Text {
   strip = rehearsal.strips[pen]
-  visible = seen.bands(strip)
+  visible = seen.bands(strip, rehearsal.palette)
   rows = visible.map(band => "{band.name()}: {measures(band.height_mm(), strip).join(", ")}")
   """
     1. {edge_mm(strip)} mm

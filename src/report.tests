@@ -86,3 +86,18 @@ test "with no fair mystery, groups make no difference to the report" {
   expect text(rehearsal.rehearse(listed, 1, none, groups: 2))
     == text(rehearsal.rehearse(listed, 1, none))
 }
+
+test "the key says that the worksheets are in gray, if there are any" {
+  listed = lab_of(["1 part magenta", "1 part teal", "1 part soot"])
+  expect text(rehearsal.rehearse(listed, 10, 2, palette: :gray))
+    == text(rehearsal.rehearse(listed, 10, 2))
+      .replace("ink line.\n", "ink line.\nThe worksheets are in gray.\n")
+  expect text(rehearsal.rehearse(listed, 10, 0, palette: :gray))
+    == text(rehearsal.rehearse(listed, 10, 0)).trim_suffix("\nThe mystery is pen 1, Pen 1.\n")
+}
+
+test "a group's answers have the bands that show on its own sheet" {
+  listed = lab_of(["2 parts cyan, 1 part primrose", "1 part soot"])
+  expect text(rehearsal.rehearse(listed, 10, 0, 1, :color)).contains("\n3. Primrose\n")
+  expect text(rehearsal.rehearse(listed, 10, 0, 1, :gray)).contains("\n3. Cyan\n")
+}

@@ -1,6 +1,6 @@
 // The bands that a student sees on a strip, where faint dyes vanish and close ones run together.
 import ./compare { difference }
-import ./look { Look }
+import ./look { Look, Palette }
 import ./strip { Band, Strip }
 
 // Dyes whose heights in the key differ by no more than this look like one band.
@@ -16,64 +16,66 @@ pub fn SeenBand.height_mm(self) -> F64 {
   max(@dyes.sum(dye => dye.trace.total_height_mm()) / F64(units), 0.0)
 }
 
-// Returns a strip's bands from the top down.
-pub fn bands(strip: Strip) -> List<SeenBand> {
+// Returns a strip's bands as it's printed, from the top down.
+pub fn bands(strip: Strip, palette: Palette) -> List<SeenBand> {
   // There's always a lowest band to name.
   claim result.size > 0
 
   // A dye that shows is neither left out nor repeated.
   claim every dye in strip.bands {
-    if shows(dye) {
+    if shows(dye, palette) {
       times_in(result, dye) == strip.bands.count(other => other == dye)
     }
   }
 
   // Nobody is asked for a dye that doesn't show, unless none does.
-  claim if strip.bands.any(dye => shows(dye)) {
+  claim if strip.bands.any(dye => shows(dye, palette)) {
     every dye in strip.bands {
-      if not shows(dye) { times_in(result, dye) == 0 }
+      if not shows(dye, palette) { times_in(result, dye) == 0 }
     }
   }
 
   // The key's order isn't always by height, since a dye of a few units can outrun its cling.
-  join_close(kept_dyes(strip)).sorted_by(band => -band.height_mm())
+  join_close(kept_dyes(strip, palette)).sorted_by(band => -band.height_mm())
 }
 
 spec fn times_in(seen: [SeenBand], dye: Band) -> Int {
   seen.sum(band => band.dyes.count(other => other == dye))
 }
 
-fn shows(dye: Band) -> Bool { difference(Look.alone(dye), Look.blank()) > 0 }
+fn shows(dye: Band, palette: Palette) -> Bool {
+  difference(Look.alone(dye).printed_in(palette), Look.blank()) > 0
+}
 
-fn kept_dyes(strip: Strip) -> List<Band> {
+fn kept_dyes(strip: Strip, palette: Palette) -> List<Band> {
   claim result.size > 0
-  claim if strip.bands.any(dye => shows(dye)) {
+  claim if strip.bands.any(dye => shows(dye, palette)) {
     every dye in strip.bands {
       result.count(other => other == dye)
-        == if shows(dye) { strip.bands.count(other => other == dye) } else { 0 }
+        == if shows(dye, palette) { strip.bands.count(other => other == dye) } else { 0 }
     }
   }
 
   dyes = strip.by_cling()
-  showing = dyes.filter(dye => shows(dye))
+  showing = dyes.filter(dye => shows(dye, palette))
   prove every dye in strip.bands {
     dyes.count(other => other == dye) == strip.bands.count(other => other == dye)
   }
 
   prove every dye in strip.bands {
     every other in dyes {
-      if other == dye { shows(other) == shows(dye) }
+      if other == dye { shows(other, palette) == shows(dye, palette) }
     }
   }
 
   prove every dye in strip.bands {
-    if shows(dye) {
+    if shows(dye, palette) {
       showing.count(other => other == dye) == dyes.count(other => other == dye)
     }
   }
 
   prove every dye in strip.bands {
-    if not shows(dye) { showing.count(other => other == dye) == 0 }
+    if not shows(dye, palette) { showing.count(other => other == dye) == 0 }
   }
 
   if showing.is_empty() { dyes.filter(dye => dye.trace.units > 0) } else { showing }

@@ -17,8 +17,8 @@ fn strip_of(dyes: [(Str, Int, Int)], seconds: Seconds = 60) -> Strip {
   climbing
 }
 
-fn seen_on(dyes: [(Str, Int, Int)]) -> List<Text> {
-  bands(strip_of(dyes)).map(band => "{band.name()} at {band.height_mm().to_fixed(0)}")
+fn seen_on(dyes: [(Str, Int, Int)], palette: Palette = :color) -> List<Text> {
+  bands(strip_of(dyes), palette).map(band => "{band.name()} at {band.height_mm().to_fixed(0)}")
 }
 
 // Both pairs are really 5.94 mm apart. The key prints the first as 49 and 44.
@@ -35,6 +35,12 @@ test "a white or faint dye is left out, and doesn't join its neighbors" {
   (color, parts) = each(("white", 10_000), ("gold", 1))
   expect seen_on([("red", 20, 10_000), (color, 24, parts), ("blue", 28, 10_000)])
     == ["red at 79", "blue at 71"]
+}
+
+test "a pale dye that vanishes in gray is left out there" {
+  dyes: List<(Str, Int, Int)> = [("red", 20, 1), ("yellow", 24, 1), ("blue", 28, 1)]
+  expect seen_on(dyes, :color) == ["red + yellow + blue at 75"]
+  expect seen_on(dyes, :gray) == ["red at 79", "blue at 71"]
 }
 
 test "if no dye shows alone, all that have units are kept" {
@@ -61,6 +67,7 @@ data ModelBand { name: Text, units: Int, quarter_mms: Int }
 fn ModelBand.height_mm(self) -> F64 { F64(max(@quarter_mms, 0)) / F64(4 * @units) }
 
 test "the bands agree with a plain model" (samples: [(trace.Cling, Weight); 5], time: ShortTime) {
+  palette = each(Palette.all)
   colors: List<Str> = ["red", "white", "gold", "snow", "navy"]
   dyes = List.filled_by(5, at => (colors[at], Int(samples[at].0), Int(10).pow(samples[at].1)))
   climbed = strip_of(dyes, time)
@@ -75,7 +82,8 @@ test "the bands agree with a plain model" (samples: [(trace.Cling, Weight); 5], 
       }
     }
 
-    if difference(helpers.look_afresh(listed, 0, 0, time), Look.blank()) != 0 { showing.push(at) }
+    alone = helpers.look_afresh(listed, 0, 0, time).printed_in(palette)
+    if difference(alone, Look.blank()) != 0 { showing.push(at) }
     if climbed.bands[at].trace.units > 0 { present.push(at) }
   }
 
@@ -100,6 +108,6 @@ test "the bands agree with a plain model" (samples: [(trace.Cling, Weight); 5], 
     previous = printed
   }
 
-  expect bands(climbed).map(band => (band.name(), band.height_mm()))
+  expect bands(climbed, palette).map(band => (band.name(), band.height_mm()))
     == model.map(band => (band.name, band.height_mm())).sorted_by(band => -band.1)
 }

@@ -43,7 +43,7 @@ pub fn count_band_rows(rehearsal: Rehearsal) -> Size {
 
   var rows = usual_band_rows
   for puzzle in rehearsal.puzzles {
-    rows = max(rows, seen.bands(rehearsal.strips[puzzle.mystery]).size)
+    rows = max(rows, seen.bands(rehearsal.strips[puzzle.mystery], rehearsal.palette).size)
   }
 
   rows

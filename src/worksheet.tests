@@ -139,3 +139,10 @@ test "a gray worksheet differs only in its colors, which are all gray, and in tw
   expect words_on(colored).contains(" Color Height in mm ")
   expect words_on(colored).contains(" 3. Which color clings to the paper most? ")
 }
+
+test "a band that vanishes in gray gets no row there" {
+  many = "1 part cyan, 1 part primrose, 1 part green, 1 part yellow, 1 part soot"
+  listed = lab_of(["1 part green", many])
+  expect count_band_rows(rehearsal.rehearse(listed, 10, 1, 1, :color)) == 5
+  expect count_band_rows(rehearsal.rehearse(listed, 10, 1, 1, :gray)) == 4
+}
