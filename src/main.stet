@@ -5,6 +5,8 @@ import system
 import ./frame
 import ./group { Group, GroupCount, max_groups }
 import ./lab { Lab, Minutes }
+import ./look { Palette }
+import ./puzzle { closest_rival }
 import ./rehearsal { Rehearsal, rehearse }
 import ./replay { are_looks_of, are_strips_of }
 import ./report
@@ -20,6 +22,7 @@ data Options {
   minutes: Minutes = 20,  // the longest that the class can wait
   mystery: Text?,         // the pen to use as the mystery, in place of the hardest fair one
   groups: GroupCount?,    // make a worksheet for each of N groups, and answers to mark them by
+  gray: Bool,             // draw the worksheets in grays alone, for a black-and-white copier
 }
 
 Options is cli.Cli { lab as "LAB", out as "OUT", mystery as "--mystery PEN" }
@@ -178,6 +181,23 @@ fn save_frames(rehearsal: Rehearsal, folder: Path, lab_file: cli.File) {
   }
 }
 
+// Only blames the gray if there would have been a mystery in color.
+fn why_no_mystery(rehearsal: Rehearsal, wanted: Size?) -> Text {
+  if wanted is some(pen) {
+    setting = if closest_rival(rehearsal.looks, pen).is_told_apart() {
+      "gray"
+    } else {
+      "the clearest trial"
+    }
+
+    "{rehearsal.lab.pens[pen].name} can't be told apart in {setting}, so it can't be the mystery"
+  } else if rehearsal.best.score.distinct_pens > 0 {
+    "no pen can be told from all the others in gray, so there's no mystery"
+  } else {
+    "no pen can be told from all the others, so there's no mystery"
+  }
+}
+
 fn run(options: Options) {
   // Nothing is replaced or removed until it's known not to be the lab file, by any name.
   claim before io.save(path, _, _) { io.is_same_file(options.lab.path(), path) returned false }
@@ -186,7 +206,8 @@ fn run(options: Options) {
 
   listed = read_lab(options.lab)
   wanted: Size? = if options.mystery is some(name) { find_pen(listed, name) } else { none }
-  rehearsal = rehearse(listed, options.minutes, wanted, options.groups)
+  palette: Palette = if options.gray { :gray } else { :color }
+  rehearsal = rehearse(listed, options.minutes, wanted, options.groups, palette)
   key = report.text(rehearsal)
   save(rehearsal, key, options.out.path(), options.lab) catch io.Error(e) {
     fail Failure.write_failed(e.unquoted().text())
@@ -194,15 +215,7 @@ fn run(options: Options) {
 
   io.write_stdout(key) catch e { fail Failure.write_failed("{e}") }
 
-  if rehearsal.puzzles.is_empty() {
-    fail Failure.no_mystery(
-      if wanted is some(pen) {
-        "{listed.pens[pen].name} can't be told apart in the clearest trial, so it can't be the mystery"
-      } else {
-        "no pen can be told from all the others, so there's no mystery"
-      }
-    )
-  }
+  if rehearsal.puzzles.is_empty() { fail Failure.no_mystery(why_no_mystery(rehearsal, wanted)) }
 }
 
 // Prints the message on standard error, with any control characters escaped, and returns the code.

@@ -4,7 +4,7 @@ import server/scenarios {
   wait, write_file,
 }
 import ./helpers { ink_of, look_afresh }
-import ./readers { blanks_on, page_length, strips_on, words_on }
+import ./readers { blanks_on, page_length, paints_on, strips_on, words_on }
 
 const black_pens: [u8] = embed "../examples/black-pens.txt"
 
@@ -35,6 +35,17 @@ const pair = """
   pen Black: 1 part soot
   """
 
+// These pens are far apart in color, and much the same in gray.
+const hues = """
+  liquid Water: 1 minute
+  dye Rose: #f03c8c, 50% in water
+  dye Green: #20a868, 50% in water
+  dye Soot: #383838, 100% in water
+  pen Red: 1 part rose
+  pen Green: 1 part green
+
+  """
+
 // Runs a test's commands on a machine that starts with these files.
 fn with_labs(scene: fn()) {
   files: List<(Text, Text)> = [
@@ -43,6 +54,8 @@ fn with_labs(scene: fn()) {
     ("twins", twins),
     ("trio", twins + "pen Odd one: 1 part soot"),
     ("pair", pair),
+    ("hues", hues),
+    ("shades", hues + "pen Black: 1 part soot"),
     ("wrong", twins + "pen Third: 1 part teal"),
     ("empty", ""),
   ]
@@ -125,7 +138,7 @@ test "each frame shows the trial in the key, at the time on its clock" with scen
   with_labs(() => {
     // The mystery isn't used below, so the frames can't give it away.
     key = run_command(
-      each("paler out", "paler out --mystery marker", "paler out --groups 3")
+      each("paler out", "paler out --mystery marker", "paler out --groups 3", "paler out --gray")
     ).stdout
     expect key.contains("Use Salt water, and stop at 15:00,")
     for number in 0..=60 {
@@ -421,4 +434,74 @@ test "with no fair mystery, groups get no worksheets and change nothing" with sc
     expect saved_groups() == "" and read_file("out/worksheet.svg") is none
     expect outcome.exit_code == 1 and outcome == run_command(command)
   })
+}
+
+table GrayCase     | arguments: Str                                      | exit_code: Int | sheets: Int {
+  gray_sheet       | "four.lab out --gray"                               | 0              | 1
+  gray_class_set   | "four.lab out --groups 6 --gray"                    | 0              | 6
+  back_in_color    | "four.lab out"                                      | 0              | 1
+  gray_named       | "--gray two.lab out --minutes 5 --mystery fountain" | 0              | 1
+  gray_named_first | "two.lab out --gray --mystery Fountain --groups 3"  | 0              | 3
+  gray_twins       | "only_twins.lab out --gray"                         | 1              | 0
+}
+
+fn saved_sheets() -> List<Text> {
+  names: List<Text> = [""] + letters.char_list().map(letter => "-{letter}")
+  names.filter_map(name => read_file("out/worksheet{name}.svg"))
+}
+
+test "the owner's gray cases print the keys that she gave, and leave their sheets" with scenarios {
+  scenarios.run(main, autostart: false, files: golden, () => {
+    for sample in GrayCase.all {
+      outcome = run_command(sample.arguments)
+      expect read_file("{sample.name}.txt") == outcome.stdout and saved_key() == outcome.stdout
+      expect outcome.exit_code == sample.exit_code
+      expect outcome.stderr.contains("mystery") == (sample.exit_code == 1)
+      expect saved_sheets().size == sample.sheets
+      expect_no_wrong_key()
+      for sheet in saved_sheets() {
+        is_gray =
+          paints_on(sheet).all(paint => paint.red == paint.green and paint.green == paint.blue)
+        expect is_gray == sample.arguments.contains("--gray")
+      }
+    }
+  })
+}
+
+test "a mystery that's only fair in color is refused in gray, and she's told why" with scenarios {
+  (command, message) = each(
+    ("hues out", "no pen can be told from all the others in gray, so there's no mystery"),
+    ("shades out --mystery red", "Red can't be told apart in gray, so it can't be the mystery"),
+  )
+  with_labs(() => {
+    colored = run_command(command)
+    expect colored.exit_code == 0
+    expect run_command("{command} --gray") == CommandResult {
+      exit_code: 1,
+      stdout: colored.stdout.cut_text("\nThe mystery is").0,
+      stderr: "inkclimb: {message}\n",
+    }
+
+    expect saved_sheets().is_empty()
+  })
+}
+
+test "groups share a mystery before any gets one that's only fair in color" with scenarios {
+  with_labs(() => {
+    expect run_command("shades out --gray --groups 3").exit_code == 0
+    expect saved_sheets().map(sheet => solve(sheet)) == ["3, Black", "3, Black", "3, Black"]
+    expect_no_wrong_key()
+  })
+}
+
+test "with no fair mystery in color, gray changes nothing" with scenarios {
+  command = each("twins out", "trio out --mystery first")
+  with_labs(() => {
+    expect run_command("{command} --gray") == run_command(command)
+  })
+}
+
+test "--gray takes no value" with scenarios {
+  value = each("=true", " yes")
+  with_labs(() => { expect run_command("pair out --gray{value}").exit_code == 2 })
 }
