@@ -63,6 +63,10 @@ pub fn svg(
   var inks: List<Html> = [gradient("mystery", puzzle.looks[puzzle.mystery])]
   for at, look in puzzle.looks { inks.push(gradient("pen-{at + 1}", look)) }
 
+  palette = puzzle.palette
+  is_filtered =
+    needs_filter(liquid_name, palette) or pens.any(pen => needs_filter(pen.name, palette))
+  filter: Html = if is_filtered { gray_filter() } else { "" }
   rows = List.filled_by(pens.size.ceil_div(pens_per_row), row => strip_row(pens, puzzle, row))
   questions_top = heading_height + rows.size * row_height
   overflow = max(band_rows - band_rows_on_a4, 0) * band_row_height(band_rows)
@@ -71,31 +75,48 @@ pub fn svg(
     <svg xmlns="http://www.w3.org/2000/svg" width="{page_width}mm" height="{page_height}mm"
       viewBox="0 0 {page_width} {page_height}" font-family="Helvetica, Arial, sans-serif"
       font-size="3.8" fill="#222">
-    <defs>{inks}</defs>
+    <defs>{inks}{filter}</defs>
     <rect width="{page_width}" height="{page_height}" fill="white"/>
-    {heading(liquid_name, stop, owner)}
+    {heading(liquid_name, stop, owner, palette)}
     {rows}
-    <g transform="translate(0 {questions_top})">{questions(band_rows, puzzle.palette)}</g>
+    <g transform="translate(0 {questions_top})">{questions(band_rows, palette)}</g>
     </svg>
 
     """
   page.xml()
 }
 
-fn heading(liquid_name: Str, stop: Seconds, owner: Group?) -> Html {
+fn heading(liquid_name: Str, stop: Seconds, owner: Group?, palette: Palette) -> Html {
+  trial: Html = """
+    <text x="12" y="41"><tspan font-weight="bold">Time:</tspan> {report.clock(stop)}<tspan dx="8"
+      font-weight="bold">Liquid:</tspan> {unicode.truncate(liquid_name, 60)}</text>
+    """
   """
     <text x="12" y="20" font-size="7.5" font-weight="bold">Which pen wrote the note?</text>{group_label(owner)}
     <text x="132" y="20">Name</text>{rule(144, 198, 20)}
     <text x="12" y="29">A line of each ink was drawn at 0 mm, and a liquid climbed the paper to the dashed line.</text>
     <text x="12" y="35">The mystery ink came from one of the numbered pens.</text>
-    <text x="12" y="41"><tspan font-weight="bold">Time:</tspan> {report.clock(stop)}<tspan dx="8"
-      font-weight="bold">Liquid:</tspan> {unicode.truncate(liquid_name, 60)}</text>
+    {filter_name(trial, liquid_name, palette)}
     """
 }
 
 fn group_label(owner: Group?) -> Html {
   name = group.heading([owner else return ""])
   "<text x='198' y='35' text-anchor='end' font-size='6' font-weight='bold'>{name}</text>"
+}
+
+// A font may draw an emoji in its own colors, whatever the text's fill. It never does that to
+// ASCII.
+fn needs_filter(name: Str, palette: Palette) -> Bool { palette is :gray and not name.is_ascii() }
+
+// A filter works on linear light, so this gives the same grays as the rest of the page.
+fn gray_filter() -> Html {
+  "<filter id='gray'><feColorMatrix type='saturate' values='0'/></filter>"
+}
+
+// Keeps the markup that draws a name within the palette.
+fn filter_name(take drawn: Html, name: Str, palette: Palette) -> Html {
+  if needs_filter(name, palette) { "<g filter='url(#gray)'>{drawn}</g>" } else { drawn }
 }
 
 // Draws a line to write on.
@@ -122,12 +143,28 @@ fn hex(color: Rgb) -> Text { "#{color.red.hex(2)}{color.green.hex(2)}{color.blue
 // Every row starts with the ruler and the mystery strip, so that they're beside each pen.
 fn strip_row(pens: [Pen], puzzle: Puzzle, row: Size) -> Html {
   var strips: List<Html> = [
-    paper(mystery_x, "mystery", puzzle.looks[puzzle.mystery].edge, "?", "Mystery ink"),
+    paper(
+      mystery_x,
+      "mystery",
+      puzzle.looks[puzzle.mystery].edge,
+      "?",
+      "Mystery ink",
+      puzzle.palette,
+    ),
   ]
   first = row * pens_per_row
   for at in first..min(first + pens_per_row, pens.size) {
     middle = first_pen_x + (at - first) * lane_width
-    strips.push(paper(middle, "pen-{at + 1}", puzzle.looks[at].edge, "{at + 1}", pens[at].name))
+    strips.push(
+      paper(
+        middle,
+        "pen-{at + 1}",
+        puzzle.looks[at].edge,
+        "{at + 1}",
+        pens[at].name,
+        puzzle.palette,
+      )
+    )
   }
 
   panel_fill = hex(panel.printed_in(puzzle.palette))
@@ -158,7 +195,7 @@ fn ruler() -> Html {
 }
 
 // Draws one strip, whose ink is the gradient `ink`. The ink's shape ends at the wet edge.
-fn paper(middle: Int, ink: Str, edge: Size, mark: Str, name: Str) -> Html {
+fn paper(middle: Int, ink: Str, edge: Size, mark: Str, name: Str, palette: Palette) -> Html {
   (left, right) = (middle - paper_width / 2, middle + paper_width / 2)
   (edge_y, start_y) = (y_of(edge), y_of(ink_line))
   var lines = List<Html>()
@@ -166,13 +203,14 @@ fn paper(middle: Int, ink: Str, edge: Size, mark: Str, name: Str) -> Html {
     lines.push("<text x='{middle}' y='{surface + 6 + at * 4}' font-size='2.9'>{line}</text>")
   }
 
+  caption = filter_name("{lines}", name, palette)
   """
     <g text-anchor="middle">
     <rect x="{left}" width="{paper_width}" height="{surface + 1}" fill="white" stroke="#999" stroke-width="0.2"/>
     <rect x="{left + 2}" y="{edge_y}" width="{paper_width - 4}" height="{F64(surface) - edge_y}" fill="url(#{ink})"/>
     <line x1="{left}" y1="{start_y}" x2="{right}" y2="{start_y}" stroke="#666" stroke-width="0.15"/>
     <line x1="{left}" y1="{edge_y}" x2="{right}" y2="{edge_y}" stroke="#666" stroke-width="0.25" stroke-dasharray="1 0.7"/>
-    <text x="{middle}" y="6" font-size="5" font-weight="bold">{mark}</text>{lines}
+    <text x="{middle}" y="6" font-size="5" font-weight="bold">{mark}</text>{caption}
     </g>
 
     """

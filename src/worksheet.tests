@@ -12,9 +12,9 @@ const recipes: List<Str> = [
   "1 part cyan, 1 part yellow",
 ]
 
-fn sheet(pens: Size, mystery: Size, name: Str = "Biro") -> Text {
+fn sheet(pens: Size, mystery: Size, name: Str = "Biro", palette: Palette = :color) -> Text {
   looks = recipes[..pens].map(recipe => look_of(recipe, 150))
-  [puzzle] = deal(looks, mystery, 1) else panic("these pens can be told apart")
+  [puzzle] = deal(looks, mystery, 1, palette) else panic("these pens can be told apart")
   svg(lab_of(recipes[..pens]).pens.map(pen => Pen { ..pen, name }), puzzle, name, 150)
 }
 
@@ -145,4 +145,13 @@ test "a band that vanishes in gray gets no row there" {
   listed = lab_of(["1 part green", many])
   expect count_band_rows(rehearsal.rehearse(listed, 10, 1, 1, :color)) == 5
   expect count_band_rows(rehearsal.rehearse(listed, 10, 1, 1, :gray)) == 4
+}
+
+test "in gray, an emoji in a pen's or a liquid's name is drawn through the gray filter" {
+  page = sheet(2, 0, "Cherry 🍒", :gray)
+  filtered = page.split_text("<g filter='url(#gray)'>").list()[1..]
+  expect filtered.map(part => part.cut_text("</g>").0.count("🍒")) == [1, 1, 1]
+  expect page.count("🍒") == 3 and page.count("<filter id='gray'>") == 1
+  expect not sheet(2, 0, "Cherry 🍒", :color).contains("filter")
+  expect not sheet(2, 0, "Cherry", :gray).contains("filter")
 }
