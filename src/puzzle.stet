@@ -19,6 +19,10 @@ pub type Puzzle {
   claim every other in 0..@looks.size {
     if other != @mystery { not looks_alike(@looks[@mystery], @looks[other]) }
   }
+  // In gray, no strip has color at any height.
+  claim if @palette is :gray {
+    every look in @looks { every color in look.cells { color.is_gray() } }
+  }
 
 pub spec fn is_fair(looks: [Look], pen: Int) -> Bool {
   0 <= pen < looks.size

@@ -49,6 +49,9 @@ pub fn rehearse(
   claim result.lab == lab and result.time_limit == time_limit and result.groups == groups
   claim result.palette == palette
 
+  // Only the lab and her time decide the trial, even in a tie.
+  claim result.best == trial.clearest(trial.try_all(lab, time_limit))
+
   // She gets the pen that she named if it's fair, and never another in its place.
   claim if wanted is some(pen) {
     if result.puzzles.size > 0 {
