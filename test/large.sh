@@ -19,7 +19,11 @@ awk 'BEGIN {
 "$PROGRAM" many.txt many --groups 26 > printed
 [ "$(ls many/worksheet* | wc -l)" -eq 26 ]
 [ "$(grep -o 'url(#pen-' many/worksheet-Z.svg | wc -l)" -eq 30 ]
-rm -r many
+"$PROGRAM" many.txt gray --groups 26 --gray > printed
+[ "$(grep -l '>Shade<' gray/worksheet* | wc -l)" -eq 26 ]
+[ "$(grep '^Use ' printed)" = "$(grep '^Use ' many/answer-key.txt)" ]
+diff -rq many/frames gray/frames
+rm -r many gray
 
 cat > slow.txt <<'LAB'
 liquid Treacle: 1440 minutes
