@@ -8,6 +8,7 @@ best tell the pens apart, and makes an animation and a "which pen wrote the note
     tmp/main examples/black-pens.txt tmp/lesson
     tmp/main examples/black-pens.txt tmp/lesson --minutes 5 --mystery Rollerball
     tmp/main examples/black-pens.txt tmp/lesson --groups 8
+    tmp/main examples/black-pens.txt tmp/lesson --gray
 
 `--minutes` is the longest that the class can wait, 20 unless you say. `--mystery` names the mystery
 pen, which is otherwise the hardest one that can still be identified. The folder gets:
@@ -45,6 +46,19 @@ of thumb, which may join bands that a student could part on a short run.**
 
 Every run that saves first removes `worksheet.svg` and `worksheet-A.svg` to `worksheet-Z.svg`, so
 rename one that you want to keep.
+
+## Gray worksheets
+
+With `--gray`, which goes with any other option, every worksheet is drawn in grays alone, for a copier
+that has only black toner. Each color becomes the gray that gives the same light, the questions ask
+about shades and bands, and the key says "The worksheets are in gray." The bench is still in color, so
+the liquid, the stop, the frames and the key's points don't change.
+
+**Gray can change the mystery.** Two pens that differ only in hue can print alike, and a pale one can
+vanish. So a pen is then only fair if it can be told apart both in color and in gray. The others are
+passed over, and the rest keep their order. If none is left, or the one that you named isn't, you get
+no worksheet, a message that says why, and exit code 1. The groups' answers list the bands that show
+in gray, so they may leave out a pale yellow.
 
 ## The lab file
 
@@ -88,18 +102,23 @@ Proved, for any lab:
   white there.
 - **The trial.** Every liquid is tried at every half minute, until it reaches the top or your time
   is up, and at no other time. Each trial is scored on its own strips, by the counts and differences
-  above, and none has a better score than the one picked.
+  above, and none has a better score than the one picked. Only the lab and your time decide which that
+  is, so `--gray` can't change it.
 - **Each mystery.** On the strips of the picked trial, it differs by at least 25 points from every
   other pen and from blank paper. No other pen lists the same dyes and parts in the same order, and
-  each has a different color from it at some height where they aren't both black. The first is the pen
-  that you named, or else the hardest one that's fair. A pen is refused only if it falls short of
-  those 25 points. If you named none and there's no mystery, then no liquid and half minute within
-  your time has one.
+  each has a different color from it at some height where they aren't both black. In gray, it has
+  those 25 points both on the colored strips and on the gray ones. The first is the pen that you
+  named, or else the fair one that's hardest in color. A pen is refused only if it falls short of
+  those 25 points. If you named none and there's no mystery in color, then no liquid and half minute
+  within your time has one.
 - **The dealing.** Every group gets a mystery if any does, and no pen is dealt twice until every fair
   one has been dealt. Apart from the one that you named, harder pens are dealt first, and a tie goes
   to the one that's listed first.
 - **The bands.** A strip has at least one. Each dye that shows is in exactly one of them, and a dye
-  that doesn't is in none, unless no dye shows. Judging which dyes show is only tested.
+  that doesn't is in none, unless no dye shows. Judging which dyes show, in color or in gray, is only
+  tested.
+- **Gray strips.** The strips that a gray worksheet is given have equal red, green and blue at every
+  height. That they're the right grays, and that the rest of the page has no color, are only tested.
 - **What the pictures are drawn from.** Each of the 61 frames is given the picked liquid's name, its
   time, and the strips as they are at that time in that liquid. Each worksheet is given the picked
   liquid and stop, its group, that group's mystery, and the strips on which it was judged. It's only
@@ -122,7 +141,8 @@ Only tested:
 - That once the fair pens run out, they're dealt again in the same order.
 - Which dyes join, and each band's name, height and place in the list.
 - The drawing. The tests read the frames and the worksheets back, and check their headings, their
-  rulers, question 2's rows, and each strip's number, name and colors.
+  rulers, question 2's rows, and each strip's number, name and colors. An emoji in a name
+  is made gray by an SVG filter, so it needs a viewer that applies filters, as a browser does.
 - The words and numbers in the key, that it names each worksheet's mystery, and that neither the
   worksheets nor the frames give the answer away.
 - That a run removes all the old worksheets, and no other file.
