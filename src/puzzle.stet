@@ -21,7 +21,9 @@ pub type Puzzle {
   }
   // In gray, no strip has color at any height.
   claim if @palette is :gray {
-    every look in @looks { every color in look.cells { color.is_gray() } }
+    every look in @looks {
+      every color in look.cells { color.is_gray() }
+    }
   }
 
 pub spec fn is_fair(looks: [Look], pen: Int) -> Bool {
