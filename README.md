@@ -104,25 +104,24 @@ Proved, for any lab:
   is up, and at no other time. Each trial is scored on its own strips, by the counts and differences
   above, and none has a better score than the one picked. Only the lab and your time decide which that
   is, so `--gray` can't change it.
-- **Each mystery.** On the strips of the picked trial, it differs by at least 25 points from every
-  other pen and from blank paper. No other pen lists the same dyes and parts in the same order, and
-  each has a different color from it at some height where they aren't both black. In gray, it has
-  those 25 points both on the colored strips and on the gray ones. The first is the pen that you
-  named, or else the fair one that's hardest in color. A pen is refused only if it falls short of
-  those 25 points. If you named none and there's no mystery in color, then no liquid and half minute
-  within your time has one.
+- **Each mystery is fair.** On its worksheet's strips, in color or in gray, it's at least 25 points
+  from every other pen and from blank paper. Each other strip differs from it at some height where
+  they aren't both black. No other pen lists the same dyes and parts in the same order.
+- **Which pen it is.** The first mystery is the pen that you named, or else the fair one that's
+  hardest in color. A pen is refused only if it isn't fair. If no pen is fair in color, no other
+  liquid or half minute within your time has one that is. That doesn't hold in gray, where you may
+  get no mystery though another trial has one.
 - **The dealing.** Every group gets a mystery if any does, and no pen is dealt twice until every fair
   one has been dealt. Apart from the one that you named, harder pens are dealt first, and a tie goes
   to the one that's listed first.
-- **The bands.** A strip has at least one. Each dye that shows is in exactly one of them, and a dye
-  that doesn't is in none, unless no dye shows. Judging which dyes show, in color or in gray, is only
-  tested.
+- **The bands in the answers.** A strip has at least one. Each dye that shows by itself is in exactly
+  one of them. The other dyes are left out, unless no dye shows.
 - **Gray strips.** The strips that a gray worksheet is given have equal red, green and blue at every
   height. That they're the right grays, and that the rest of the page has no color, are only tested.
 - **What the pictures are drawn from.** Each of the 61 frames is given the picked liquid's name, its
   time, and the strips as they are at that time in that liquid. Each worksheet is given the picked
-  liquid and stop, its group, that group's mystery, and the strips on which it was judged. It's only
-  made after the frames and the key are saved. Drawing them, and the files' names, are only tested.
+  trial's liquid, stop and strips, its group, and that group's mystery. It's only made after the
+  frames and the key are saved. Drawing them, and the files' names, are only tested.
 - **Your lab file.** No file is replaced or removed until the system has said that it isn't the lab
   file.
 
@@ -137,9 +136,13 @@ Only tested:
   eye on sample inks.
 - That two pens with the same mixture, listed in another order or with all the parts multiplied, are
   never the mystery.
+- That a gray sheet's mystery is also fair in color. The pens that are lined up for dealing are proved
+  fair both ways, but it isn't proved that no other pen is dealt.
 - That of two trials which tie in everything, the first wins.
 - That once the fair pens run out, they're dealt again in the same order.
-- Which dyes join, and each band's name, height and place in the list.
+- Which dyes show and which join, and each band's name, height and place in the list. In gray, the
+  answers may leave out a faint band that a student can see, or list two where the sheet shows one,
+  so look at the sheets before you mark.
 - The drawing. The tests read the frames and the worksheets back, and check their headings, their
   rulers, question 2's rows, and each strip's number, name and colors. An emoji in a name
   is made gray by an SVG filter, so it needs a viewer that applies filters, as a browser does.
