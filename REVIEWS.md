@@ -61,3 +61,71 @@ with `--gray --groups 3`:
        dye Green: #20a868, 40% in water, 48% in alcohol
        pen A: 1 part rose
        pen B: 1 part green
+
+## 2027-01-08, a second look, mostly in color (fe9abaa)
+
+**One bug found, which only affects a worksheet's looks.** Three things are for the owner to decide.
+
+### The bug
+**Pen names in capitals can print on top of each other.** Run this lab with no options, and open
+`worksheet.svg`. It happens with `--groups` too.
+
+    liquid Water: 14 minutes
+    dye Amber: #f8b020, 20% in water
+    dye Rose: #f03c8c, 60% in water
+    pen ORANGE MARKER: 1 part amber
+    pen MAROON MARKER: 1 part rose
+
+- **The right answer:** each name stays under its own strip, clear of the next. NOTES.md says that
+  long names are cut short in the pictures, and the class set's ticket said "Nothing overlaps".
+- **What it did:** the two names run together as one line, with the second's first M over the first's
+  last R. The first ends 77.9 mm across the page, and the second starts at 76.9 mm. That's in Chromium
+  with Liberation Sans, which has Arial's widths. The pens' numbers are still clear.
+
+### What was tried
+- 300 random labs against a second program, which follows the same rules from the lab file on. They
+  had clings of 0% and 100%, liquids of 1 to 1,440 minutes, and shares down to a millionth. It agreed
+  on each liquid's row, the picked trial, the exit code, each dye's units and height, and each strip's
+  colors in all 61 frames, allowing for the paper's grain. So did each Rf, except that exactly 0.995
+  prints as 0.99.
+- Every pair of the example's pens, as a class set.
+- Printing to PDF on A4, with five, six and seven pens. Seven take two pages, as the owner has
+  accepted. Nothing was printed on paper.
+- Names that look like the file's own words, such as "2 parts" and "Alcohol 70% in water", and files
+  with a byte-order mark. All were read correctly. UTF-16 is refused with a message. So is a
+  `--mystery` that has ' for the file's ’, or the Turkish ı for its I.
+- A lab file replaced during a run, a frame that couldn't be written, a full standard output, output
+  sent to the key's own file, and hard links to an earlier run's sheets. Nothing was lost or mismatched.
+- 100 liquids took 5 s, and six pens of 200 dyes each took 6 s.
+
+### For the owner to decide
+1. **Should the clearest trial have to pull the dyes apart?** For this lab, she's told to stop at
+   0:30, with the wet edge at 13 mm. Both strips are one dark blue and red smear, and they differ only
+   in a fringe about 3 mm high. With `--groups 2`, the color that clings most is "Sky + Rose + Lemon".
+   On a full strip those dyes would be 30 mm apart, but the points favor a faint dye before it spreads.
+   Of the 280 random labs that had a mystery, 27 stopped at 0:30.
+
+       liquid Water: 14 minutes
+       dye Sky: #18a8e8, 10% in water
+       dye Rose: #f03c8c, 40% in water
+       dye Lemon: #fade28, 70% in water
+       pen A: 10 parts sky, 10 parts rose, 1 part lemon
+       pen B: 10 parts sky, 10 parts rose
+
+2. **Should two dyes of one color be one band if there's no gap between them?** The last review's
+   first question isn't only about gray. With `--groups 1`, this mystery has a single red band, darkest
+   at 56 mm. Its answers give two, at 59 mm and 52 mm, so a student who reads it correctly is marked
+   wrong.
+
+       liquid Water: 14 minutes
+       dye Allura red: #ee4430, 40% in water
+       dye Ponceau: #ee4430, 47% in water
+       dye Sky: #18a8e8, 10% in water
+       dye Lemon: #fade28, 70% in water
+       pen A: 1 part allura red, 1 part ponceau, 1 part sky
+       pen B: 1 part allura red, 1 part sky, 1 part lemon
+
+3. **Should she be told to print with no margins?** With its default margins, Chromium prints the
+   example's worksheet on A4 at 91%, and with none it's life size. The printed ruler shrinks too, so
+   it stays right. But a student who uses her own ruler gets 91 mm for 100, and the sheet doesn't say
+   which to use.
