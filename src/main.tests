@@ -505,3 +505,19 @@ test "--gray takes no value" with scenarios {
   value = each("=true", " yes")
   with_labs(() => { expect run_command("pair out --gray{value}").exit_code == 2 })
 }
+
+table MarkingCase | arguments: Str                   | exit_code: Int {
+  close_reds      | "close_reds.lab out --groups 1"  | 0
+  parted_reds     | "parted_reds.lab out --groups 1" | 0
+  parted_hues     | "faint.lab out --groups 3"       | 0
+}
+
+test "the owner's marking cases print the keys that she gave" with scenarios {
+  sample = each(MarkingCase.all)
+  scenarios.run(main, autostart: false, files: golden, () => {
+    outcome = run_command(sample.arguments)
+    expect read_file("{sample.name}.txt") == outcome.stdout
+    expect outcome.exit_code == sample.exit_code
+    expect_no_wrong_key()
+  })
+}
