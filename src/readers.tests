@@ -110,3 +110,18 @@ pub fn PrintedStrip.shows(self, look: Look) -> Bool {
   edge = F64(look.edge) / 2.0 - 10.0
   @ink == look.cells[..look.edge] and @ink_top == edge and @dashed_line == edge
 }
+
+// One line of a group's second answer. `marks` is whatever follows the Rf.
+pub data AnsweredBand { name: Text, height_mm: F64, marks: Text }
+
+// Returns the bands that a key gives for group A.
+pub fn bands_answered(key: Str) -> List<AnsweredBand> {
+  (_, some(answers)) = key.cut_text("\nGroup") else panic("there are no answers")
+  (_, some(second)) = answers.cut_text("\n3. ").0.cut_text("\n2. ") else panic("there's no answer 2")
+  second.lines().map(line => {
+    (name, some(measures)) = line.trim().cut_text(": ") else panic("a band has no measures")
+    (height, some(rf)) = measures.cut_text(" mm, Rf ") else panic("a band has no Rf")
+    height_mm = height.to_float() else panic("{height} isn't a number")
+    AnsweredBand { name, height_mm, marks: rf["0.00".size..] }
+  })
+}

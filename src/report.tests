@@ -1,5 +1,8 @@
 import ./helpers { lab_of }
 import ./lab
+import ./look { Palette }
+import ./readers { PrintedStrip, bands_answered, strips_on }
+import ./worksheet
 
 expect [0, 59, 450, 86_400].map(seconds => clock(seconds)) == ["0:00", "0:59", "7:30", "1440:00"]
 
@@ -100,4 +103,77 @@ test "a group's answers have the bands that show on its own sheet" {
   listed = lab_of(["2 parts cyan, 1 part primrose", "1 part soot"])
   expect text(rehearsal.rehearse(listed, 10, 0, 1, :color)).contains("\n3. Primrose\n")
   expect text(rehearsal.rehearse(listed, 10, 0, 1, :gray)).contains("\n3. Cyan\n")
+}
+
+// Two of these are one color, one is all but that, and the last three are pale in gray.
+table Hue  | written: Str | value: Int {
+  red      | "red"        | 0xff0000
+  same_red | "#f00"       | 0xff0000
+  near_red | "#fe0000"    | 0xfe0000
+  navy     | "navy"       | 0x000080
+  gold     | "gold"       | 0xffd700
+  yellow   | "yellow"     | 0xffff00
+  white    | "white"      | 0xffffff
+}
+
+// Each dye clings a step more than the one before, so that near neighbors come up often.
+type ClingStep = Int where 0 <= it <= 25
+type FewParts = Int where 1 <= it <= 20
+data SampleDye { hue: Hue, step: ClingStep, parts: FewParts }
+
+// Rehearses for one group, whose mystery is this mixture if it's fair. Each dye is named by its
+// position.
+fn rehearse_mixture(dyes: [SampleDye], palette: Palette) -> Rehearsal {
+  var listed = "liquid Water: 1 minute\ndye Soot: black, 100% in water\n"
+  var recipe = List<Text>(), cling = 0
+  for at, dye in dyes {
+    cling += dye.step
+    listed.add("dye {at}: {dye.hue.written}, {cling}% in water\n")
+    recipe.push("{dye.parts} parts {at}")
+  }
+
+  listed.add("pen Mixture: {recipe.join(", ")}\npen Black: 1 part soot")
+  rehearsal.rehearse(lab.parse(listed), 1, 0, 1, palette)
+}
+
+fn positions(band: readers.AnsweredBand) -> List<Int> {
+  band.name.split_text(" + ")
+    .map(name => name.to_int() else panic("a sample dye's name is its position"))
+}
+
+fn shows_gap(printed: PrintedStrip, low_mm: F64, high_mm: F64) -> Bool {
+  var grays = List<Int>()
+  for cell, height in printed.ink_heights {
+    if low_mm < height < high_mm { grays.push(printed.ink[cell].printed_in(:gray).red) }
+  }
+
+  for above in 0..grays.size {
+    for middle in 0..above {
+      for below in 0..middle {
+        if grays[middle] >= max(grays[below], grays[above]) + 5 { return true }
+      }
+    }
+  }
+
+  grays.has(255)
+}
+
+test "a band is said to run into the one above just when its sheet doesn't part them" (
+  dyes: [SampleDye; 4],
+) {
+  palette = each(Palette.all)
+  rehearsed = rehearse_mixture(dyes, palette)
+  [made] = rehearsed.puzzles else return
+  mystery = strips_on(worksheet.svg(rehearsed.lab.pens, made, "Water", rehearsed.best.stop))[0]
+  answered = bands_answered(text(rehearsed))
+  var expected: List<Bool> = [false]
+  for at in 1..answered.size {
+    (upper, lower) = (answered[at - 1], answered[at])
+    upper_colors = positions(upper).map(dye => dyes[dye].hue.value)
+    is_one_color =
+      palette is :gray or positions(lower).any(dye => upper_colors.has(dyes[dye].hue.value))
+    expected.push(is_one_color and not shows_gap(mystery, lower.height_mm, upper.height_mm))
+  }
+
+  expect answered.map(band => band.marks.ends_with(" (runs into the band above)")) == expected
 }
