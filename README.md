@@ -44,6 +44,15 @@ blank paper, unless that would leave none. A dye joins the band of the one befor
 in the key differ by 5 mm or less, and a band's height is the mean of all its units. **This is a rule
 of thumb, which may join bands that a student could part on a short run.**
 
+A line ends with "(runs into the band above)" if neither color nor a gap parts the two bands. **You
+may accept such bands as one.**
+
+- Color parts them unless the sheets are gray, or a dye in one has exactly the color of a dye in the
+  other. Colors that are merely similar aren't marked.
+- A gap is looked for on the mystery strip in gray, even for a colored sheet, among the half-millimeter
+  cells between the two heights in the answers. It's a cell that's white, or at least 5 (of 255)
+  lighter than both one of those below it and one of those above it.
+
 Every run that saves first removes `worksheet.svg` and `worksheet-A.svg` to `worksheet-Z.svg`, so
 rename one that you want to keep.
 
@@ -141,8 +150,8 @@ Only tested:
 - That of two trials which tie in everything, the first wins.
 - That once the fair pens run out, they're dealt again in the same order.
 - Which dyes show and which join, and each band's name, height and place in the list. In gray, the
-  answers may leave out a faint band that a student can see, or list two where the sheet shows one,
-  so look at the sheets before you mark.
+  answers may leave out a faint band that a student can see, so look at the sheets before you mark.
+- Which bands run into the one above.
 - The drawing. The tests read the frames and the worksheets back, and check their headings, their
   rulers, question 2's rows, and each strip's number, name and colors. An emoji in a name
   is made gray by an SVG filter, so it needs a viewer that applies filters, as a browser does.

@@ -117,7 +117,8 @@ pub data AnsweredBand { name: Text, height_mm: F64, marks: Text }
 // Returns the bands that a key gives for group A.
 pub fn bands_answered(key: Str) -> List<AnsweredBand> {
   (_, some(answers)) = key.cut_text("\nGroup") else panic("there are no answers")
-  (_, some(second)) = answers.cut_text("\n3. ").0.cut_text("\n2. ") else panic("there's no answer 2")
+  (_, some(second)) =
+    answers.cut_text("\n3. ").0.cut_text("\n2. ") else panic("there's no answer 2")
   second.lines().map(line => {
     (name, some(measures)) = line.trim().cut_text(": ") else panic("a band has no measures")
     (height, some(rf)) = measures.cut_text(" mm, Rf ") else panic("a band has no Rf")

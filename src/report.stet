@@ -93,7 +93,16 @@ fn measures(height: F64, strip: Strip) -> List<Text> {
 fn answers(rehearsal: Rehearsal, pen: Size) -> Text {
   strip = rehearsal.strips[pen]
   visible = seen.bands(strip, rehearsal.palette)
-  rows = visible.map(band => "{band.name()}: {measures(band.height_mm(), strip).join(", ")}")
+  var rows = List<Text>()
+  for at, band in visible {
+    var row = "{band.name()}: {measures(band.height_mm(), strip).join(", ")}"
+    if at > 0 and band.runs_into(visible[at - 1], rehearsal.looks[pen], rehearsal.palette) {
+      row.add(" (runs into the band above)")
+    }
+
+    rows.push(row)
+  }
+
   """
     1. {edge_mm(strip)} mm
     2. {rows.join("\n   ")}

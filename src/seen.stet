@@ -1,10 +1,14 @@
 // The bands that a student sees on a strip, where faint dyes vanish and close ones run together.
 import ./compare { difference }
-import ./look { Look, Palette }
+import ./look { Look, Palette, white }
 import ./strip { Band, Strip }
+import ./trace { cells_per_mm, ink_line }
 
 // Dyes whose heights in the key differ by no more than this look like one band.
-const joining_mm = 5.0
+const joining_mm = 5
+
+// A gap has to be this many of the 255 levels of gray lighter than the ink on each side of it.
+const gap_levels = 5
 
 pub data SeenBand { dyes: List<Band> }
 
@@ -103,7 +107,36 @@ fn join_close(dyes: [Band]) -> List<SeenBand> {
 
 fn are_close(a: Band, b: Band) -> Bool { (printed_mm(a) - printed_mm(b)).abs() <= joining_mm }
 
-// Returns a dye's height as the key prints it.
-fn printed_mm(dye: Band) -> F64 {
-  max(dye.trace.height_mm() else panic("a kept dye has units"), 0.0).round()
+fn printed_mm(dye: Band) -> Int {
+  whole_mm(dye.trace.height_mm() else panic("a kept dye has units"))
+}
+
+// Rounds a height as the key prints it.
+fn whole_mm(height: F64) -> Int {
+  max(height, 0.0).round().to_int() else panic("a height is on the strip")
+}
+
+// Does neither color nor a gap part this band from the one above it? `look` is their whole strip.
+pub fn SeenBand.runs_into(self, above: SeenBand, look: Look, palette: Palette) -> Bool {
+  shares_color = @dyes.any(dye => above.dyes.any(other => other.color == dye.color))
+  if palette is :color and not shares_color { return false }
+
+  between = look.cells[@middle_cell()..above.middle_cell()]
+  not has_gap(between.map(color => Int(color.printed_in(:gray).red)))
+}
+
+// Returns the cell that starts at the band's printed height.
+fn SeenBand.middle_cell(self) -> Int { ink_line + whole_mm(@height_mm()) * cells_per_mm }
+
+// Is any of these grays white, or plainly lighter than both one before it and one after it?
+fn has_gap(levels: [Int]) -> Bool {
+  for at, level in levels {
+    darker = level - gap_levels
+    if levels[..at].any(below => below <= darker)
+        and levels[at + 1..].any(above => above <= darker) {
+      return true
+    }
+  }
+
+  levels.has(white.red)
 }

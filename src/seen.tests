@@ -111,3 +111,15 @@ test "the bands agree with a plain model" (samples: [(trace.Cling, Weight); 5], 
   expect bands(climbed, palette).map(band => (band.name(), band.height_mm()))
     == model.map(band => (band.name, band.height_mm())).sorted_by(band => -band.1)
 }
+
+test has_gap {
+  []                        => false
+  [255]                     => true
+  [254]                     => false
+  [100, 105, 100]           => true
+  [101, 105, 100]           => false
+  [100, 105, 101]           => false
+  [100, 103, 105, 103, 100] => true
+  [100, 150, 200]           => false
+  [200, 100, 200]           => false
+}
