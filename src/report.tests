@@ -1,6 +1,6 @@
 import ./helpers { lab_of }
 import ./lab
-import ./look { Palette }
+import ./look { Look, Palette }
 import ./readers { PrintedStrip, bands_answered, strips_on }
 import ./worksheet
 
@@ -176,4 +176,32 @@ test "a band is said to run into the one above just when its sheet doesn't part 
   }
 
   expect answered.map(band => band.marks.ends_with(" (runs into the band above)")) == expected
+}
+
+test "the answers list each dye that shows anywhere, and allow for missing a faint one" (
+  dyes: [SampleDye; 4],
+) {
+  palette = each(Palette.all)
+  rehearsed = rehearse_mixture(dyes, palette)
+  if rehearsed.puzzles.is_empty() { return }
+
+  alone = rehearsed.strips[0].bands.map(dye => Look.alone(dye))
+  at_bench = alone.map(own => compare.difference(own, Look.blank()) > 0)
+  on_sheet = alone.map(own => compare.difference(own.printed_in(palette), Look.blank()) > 0)
+  showing = [0, 1, 2, 3].filter(dye => at_bench[dye] or on_sheet[dye])
+  key = text(rehearsed)
+  answered = bands_answered(key)
+  expect answered.flat_map(band => positions(band)).sorted()
+    == if showing.is_empty() { [0, 1, 2, 3] } else { showing }
+
+  // A student names the lowest band that she sees, and may miss any that are faint.
+  var accepted = List<Text>(), may_miss_all_below = true
+  for _, band in reverse answered {
+    is_faint = palette is :gray and positions(band).all(dye => not on_sheet[dye])
+    expect band.marks.starts_with(" (faint)") == is_faint
+    if may_miss_all_below { accepted.push(band.name) }
+    may_miss_all_below = may_miss_all_below and is_faint
+  }
+
+  expect key.contains("\n3. {accepted.join(" or ")}\n")
 }

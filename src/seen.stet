@@ -25,9 +25,9 @@ pub fn bands(strip: Strip, palette: Palette) -> List<SeenBand> {
   // There's always a lowest band to name.
   claim result.size > 0
 
-  // A dye that shows is neither left out nor repeated.
+  // A dye that shows, at the bench or on the sheet, is neither left out nor repeated.
   claim every dye in strip.bands {
-    if shows(dye, palette) {
+    if shows(dye, :color) or shows(dye, palette) {
       times_in(result, dye) == strip.bands.count(other => other == dye)
     }
   }
