@@ -8,8 +8,6 @@ Each has the answer that the program gives today.
   change, so there may be no gray mystery even if another liquid or stop would have had one.
 - **Is "hardest first" judged in gray?** No. The order and each pen's points in the key are those at
   the bench, in color, and the key doesn't mark a pen that was passed over.
-- **Do the groups' answers list a dye that vanishes in gray?** No. They're for marking the sheets, so
-  a pale dye is left out if it doesn't show there, though it would at the bench.
 
 ## Rules that must always hold
 1. No dye is ever lost or created. It's counted in whole units, and no count goes below zero.
@@ -25,7 +23,8 @@ Each has the answer that the program gives today.
    its own pen's number and name.
 7. A run never replaces or removes its lab file.
 8. No two groups share a mystery while a fair pen goes unused.
-9. Every dye that shows on a mystery strip is in exactly one band of its answers.
+9. Every dye that shows on a mystery strip, at the bench or on the sheet, is in exactly one band of its
+   answers.
 10. A gray worksheet has no color anywhere on it.
 11. `--gray` never changes the liquid, the stop or the frames.
 

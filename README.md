@@ -66,8 +66,11 @@ the liquid, the stop, the frames and the key's points don't change.
 **Gray can change the mystery.** Two pens that differ only in hue can print alike, and a pale one can
 vanish. So a pen is then only fair if it can be told apart both in color and in gray. The others are
 passed over, and the rest keep their order. If none is left, or the one that you named isn't, you get
-no worksheet, a message that says why, and exit code 1. The groups' answers list the bands that show
-in gray, so they may leave out a pale yellow.
+no worksheet, a message that says why, and exit code 1.
+
+The groups' answers leave a dye out only if it shows neither in color nor in gray. If none of a band's
+dyes shows in gray, its line says "(faint)", as a student may or may not see it. Answer 3 then names
+each band from the lowest up to the first that isn't faint, as in "3. Lemon or Sky".
 
 ## The lab file
 
@@ -123,8 +126,8 @@ Proved, for any lab:
 - **The dealing.** Every group gets a mystery if any does, and no pen is dealt twice until every fair
   one has been dealt. Apart from the one that you named, harder pens are dealt first, and a tie goes
   to the one that's listed first.
-- **The bands in the answers.** A strip has at least one. Each dye that shows by itself is in exactly
-  one of them. The other dyes are left out, unless no dye shows.
+- **The bands in the answers.** A strip has at least one. Each dye that shows by itself, at the bench
+  or on the sheet, is in exactly one of them. The other dyes are left out, unless no dye shows.
 - **Gray strips.** The strips that a gray worksheet is given have equal red, green and blue at every
   height. That they're the right grays, and that the rest of the page has no color, are only tested.
 - **What the pictures are drawn from.** Each of the 61 frames is given the picked liquid's name, its
@@ -149,9 +152,8 @@ Only tested:
   fair both ways, but it isn't proved that no other pen is dealt.
 - That of two trials which tie in everything, the first wins.
 - That once the fair pens run out, they're dealt again in the same order.
-- Which dyes show and which join, and each band's name, height and place in the list. In gray, the
-  answers may leave out a faint band that a student can see, so look at the sheets before you mark.
-- Which bands run into the one above.
+- Which dyes show and which join, and each band's name, height and place in the list.
+- Which bands are faint or run into the one above, and which ones answer 3 names.
 - The drawing. The tests read the frames and the worksheets back, and check their headings, their
   rulers, question 2's rows, and each strip's number, name and colors. An emoji in a name
   is made gray by an SVG filter, so it needs a viewer that applies filters, as a browser does.

@@ -96,6 +96,7 @@ fn answers(rehearsal: Rehearsal, pen: Size) -> Text {
   var rows = List<Text>()
   for at, band in visible {
     var row = "{band.name()}: {measures(band.height_mm(), strip).join(", ")}"
+    if band.is_faint(rehearsal.palette) { row.add(" (faint)") }
     if at > 0 and band.runs_into(visible[at - 1], rehearsal.looks[pen], rehearsal.palette) {
       row.add(" (runs into the band above)")
     }
@@ -103,10 +104,11 @@ fn answers(rehearsal: Rehearsal, pen: Size) -> Text {
     rows.push(row)
   }
 
+  lowest = seen.possibly_lowest(visible, rehearsal.palette).map(band => band.name())
   """
     1. {edge_mm(strip)} mm
     2. {rows.join("\n   ")}
-    3. {visible[visible.size - 1].name()}
+    3. {lowest.join(" or ")}
     4. Pen {pen + 1}, {rehearsal.lab.pens[pen].name}
 
     """

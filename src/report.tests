@@ -99,10 +99,10 @@ test "the key says that the worksheets are in gray, if there are any" {
     == text(rehearsal.rehearse(listed, 10, 0)).trim_suffix("\nThe mystery is pen 1, Pen 1.\n")
 }
 
-test "a group's answers have the bands that show on its own sheet" {
+test "answer 3 accepts the next band up if the lowest is faint on the group's own sheet" {
   listed = lab_of(["2 parts cyan, 1 part primrose", "1 part soot"])
   expect text(rehearsal.rehearse(listed, 10, 0, 1, :color)).contains("\n3. Primrose\n")
-  expect text(rehearsal.rehearse(listed, 10, 0, 1, :gray)).contains("\n3. Cyan\n")
+  expect text(rehearsal.rehearse(listed, 10, 0, 1, :gray)).contains("\n3. Primrose or Cyan\n")
 }
 
 // Two of these are one color, one is all but that, and the last three are pale in gray.

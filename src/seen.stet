@@ -1,4 +1,5 @@
-// The bands that a student sees on a strip, where faint dyes vanish and close ones run together.
+// The bands that a student sees on a strip, where the palest dyes vanish and close ones run
+// together.
 import ./compare { difference }
 import ./look { Look, Palette, white }
 import ./strip { Band, Strip }
@@ -20,7 +21,7 @@ pub fn SeenBand.height_mm(self) -> F64 {
   max(@dyes.sum(dye => dye.trace.total_height_mm()) / F64(units), 0.0)
 }
 
-// Returns a strip's bands as it's printed, from the top down.
+// Returns the bands that a student may see on a strip, from the top down.
 pub fn bands(strip: Strip, palette: Palette) -> List<SeenBand> {
   // There's always a lowest band to name.
   claim result.size > 0
@@ -32,10 +33,10 @@ pub fn bands(strip: Strip, palette: Palette) -> List<SeenBand> {
     }
   }
 
-  // Nobody is asked for a dye that doesn't show, unless none does.
-  claim if strip.bands.any(dye => shows(dye, palette)) {
+  // Nobody is asked for a dye that shows in neither, unless that would leave none.
+  claim if strip.bands.any(dye => shows_anywhere(dye, palette)) {
     every dye in strip.bands {
-      if not shows(dye, palette) { times_in(result, dye) == 0 }
+      if not shows_anywhere(dye, palette) { times_in(result, dye) == 0 }
     }
   }
 
@@ -51,35 +52,40 @@ fn shows(dye: Band, palette: Palette) -> Bool {
   difference(Look.alone(dye).printed_in(palette), Look.blank()) > 0
 }
 
+// A dye that's too pale to score in gray may still be seen there, so the bench counts too.
+fn shows_anywhere(dye: Band, palette: Palette) -> Bool { shows(dye, :color) or shows(dye, palette) }
+
 fn kept_dyes(strip: Strip, palette: Palette) -> List<Band> {
   claim result.size > 0
-  claim if strip.bands.any(dye => shows(dye, palette)) {
+  claim if strip.bands.any(dye => shows_anywhere(dye, palette)) {
     every dye in strip.bands {
       result.count(other => other == dye)
-        == if shows(dye, palette) { strip.bands.count(other => other == dye) } else { 0 }
+        == if shows_anywhere(dye, palette) { strip.bands.count(other => other == dye) } else { 0 }
     }
   }
 
   dyes = strip.by_cling()
-  showing = dyes.filter(dye => shows(dye, palette))
+  showing = dyes.filter(dye => shows_anywhere(dye, palette))
   prove every dye in strip.bands {
     dyes.count(other => other == dye) == strip.bands.count(other => other == dye)
   }
 
   prove every dye in strip.bands {
     every other in dyes {
-      if other == dye { shows(other, palette) == shows(dye, palette) }
+      if other == dye {
+        shows_anywhere(other, palette) == shows_anywhere(dye, palette)
+      }
     }
   }
 
   prove every dye in strip.bands {
-    if shows(dye, palette) {
+    if shows_anywhere(dye, palette) {
       showing.count(other => other == dye) == dyes.count(other => other == dye)
     }
   }
 
   prove every dye in strip.bands {
-    if not shows(dye, palette) { showing.count(other => other == dye) == 0 }
+    if not shows_anywhere(dye, palette) { showing.count(other => other == dye) == 0 }
   }
 
   if showing.is_empty() { dyes.filter(dye => dye.trace.units > 0) } else { showing }
@@ -114,6 +120,17 @@ fn printed_mm(dye: Band) -> Int {
 // Rounds a height as the key prints it.
 fn whole_mm(height: F64) -> Int {
   max(height, 0.0).round().to_int() else panic("a height is on the strip")
+}
+
+// Could a student miss this band because her sheet is gray?
+pub fn SeenBand.is_faint(self, palette: Palette) -> Bool {
+  palette is :gray and not @dyes.any(dye => shows(dye, :gray))
+}
+
+// Returns the bands that a student could take for the lowest, from the bottom up.
+pub fn possibly_lowest(seen: [SeenBand], palette: Palette) -> List<SeenBand> {
+  highest = seen.find_last_where(band => not band.is_faint(palette)) else 0
+  seen[highest..].reversed()
 }
 
 // Does neither color nor a gap part this band from the one above it? `look` is their whole strip.

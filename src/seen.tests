@@ -37,15 +37,20 @@ test "a white or faint dye is left out, and doesn't join its neighbors" {
     == ["red at 79", "blue at 71"]
 }
 
-test "a pale dye that vanishes in gray is left out there" {
+test "a pale dye that vanishes in gray is kept, and joins its neighbors" {
   dyes: List<(Str, Int, Int)> = [("red", 20, 1), ("yellow", 24, 1), ("blue", 28, 1)]
   expect seen_on(dyes, :color) == ["red + yellow + blue at 75"]
-  expect seen_on(dyes, :gray) == ["red at 79", "blue at 71"]
+  expect seen_on(dyes, :gray) == ["red + yellow + blue at 75"]
 }
 
 test "if no dye shows alone, all that have units are kept" {
   expect seen_on([("red", 10, 1), ("white", 20, 1_000_000), ("#fefefe", 60, 1_000_000)])
     == ["white at 79", "#fefefe at 40"]
+}
+
+test "if every band is faint, any of them may be taken for the lowest" {
+  seen = bands(strip_of([("yellow", 20, 1), ("white", 40, 1), ("#ffff20", 60, 1)]), :gray)
+  expect possibly_lowest(seen, :gray).map(band => band.name()) == ["#ffff20", "yellow"]
 }
 
 test "bands go from the top down, even if a single unit has outrun a dye that clings less" {
@@ -82,8 +87,9 @@ test "the bands agree with a plain model" (samples: [(trace.Cling, Weight); 5], 
       }
     }
 
-    alone = helpers.look_afresh(listed, 0, 0, time).printed_in(palette)
-    if difference(alone, Look.blank()) != 0 { showing.push(at) }
+    alone = helpers.look_afresh(listed, 0, 0, time)
+    points = [alone, alone.printed_in(palette)].map(own => difference(own, Look.blank()))
+    if points != [0, 0] { showing.push(at) }
     if climbed.bands[at].trace.units > 0 { present.push(at) }
   }
 

@@ -140,11 +140,11 @@ test "a gray worksheet differs only in its colors, which are all gray, and in tw
   expect words_on(colored).contains(" 3. Which color clings to the paper most? ")
 }
 
-test "a band that vanishes in gray gets no row there" {
+test "a band that's faint in gray still gets a row" {
   many = "1 part cyan, 1 part primrose, 1 part green, 1 part yellow, 1 part soot"
   listed = lab_of(["1 part green", many])
   expect count_band_rows(rehearsal.rehearse(listed, 10, 1, 1, :color)) == 5
-  expect count_band_rows(rehearsal.rehearse(listed, 10, 1, 1, :gray)) == 4
+  expect count_band_rows(rehearsal.rehearse(listed, 10, 1, 1, :gray)) == 5
 }
 
 test "in gray, an emoji in a pen's or a liquid's name is drawn through the gray filter" {
