@@ -506,11 +506,14 @@ test "--gray takes no value" with scenarios {
   with_labs(() => { expect run_command("pair out --gray{value}").exit_code == 2 })
 }
 
-table MarkingCase | arguments: Str                    | exit_code: Int {
-  close_reds      | "close_reds.lab out --groups 1"   | 0
-  parted_reds     | "parted_reds.lab out --groups 1"  | 0
-  parted_hues     | "faint.lab out --groups 3"        | 0
-  faint_band      | "faint.lab out --gray --groups 3" | 0
+table MarkingCase  | arguments: Str                                     | exit_code: Int {
+  close_reds       | "close_reds.lab out --groups 1"                    | 0
+  parted_reds      | "parted_reds.lab out --groups 1"                   | 0
+  parted_hues      | "faint.lab out --groups 3"                         | 0
+  faint_band       | "faint.lab out --gray --groups 3"                  | 0
+  passed_over_pale | "highlighter.lab out --gray --groups 2"            | 0
+  passed_over_pair | "black_pens.lab out --minutes 1 --groups 5 --gray" | 0
+  passed_over_all  | "hues.lab out --gray"                              | 1
 }
 
 test "the owner's marking cases print the keys that she gave" with scenarios {
