@@ -205,3 +205,30 @@ test "the answers list each dye that shows anywhere, and allow for missing a fai
 
   expect key.contains("\n3. {accepted.join(" or ")}\n")
 }
+
+// The first three are alike in gray, and the next two are like blank paper there.
+type Ink = magenta | teal | green | primrose | filler | soot
+
+test "every pen that the key calls distinct is dealt, or else the key says why not" (
+  inks: [Ink; 4],
+) {
+  palette = each(Palette.all)
+  recipes = inks.map(ink => "1 part {ink.name}")
+  rehearsed = rehearsal.rehearse(lab_of(recipes.map(recipe => recipe[..])), 10, none, 4, palette)
+  key = text(rehearsed)
+  grays = rehearsed.looks.map(own => own.printed_in(:gray))
+  var expected = List<Text>()
+  if palette is :gray and key.contains("\nGroup") { expected.push("The worksheets are in gray.") }
+  for pen, own in grays {
+    name = "Pen {pen + 1}"
+    if not key.contains("{name} is most like") or key.contains("\n4. {name}, ") { continue }
+
+    others = [0, 1, 2, 3].filter(other => other != pen)
+    closest = others.sorted_by(other => compare.difference(own, grays[other]))[0]
+    is_blank = compare.difference(own, Look.blank()) < 25
+    rival = if is_blank { "blank paper" } else { "Pen {closest + 1}" }
+    expected.push("In gray, {name} can't be told from {rival}, so it can't be a mystery.")
+  }
+
+  expect key.split_text("\n\n").list()[2].lines()[1..].join("\n") == expected.join("\n")
+}
