@@ -1,13 +1,7 @@
 # Notes
 
 ## Open questions about the spec
-Each has the answer that the program gives today.
-
-- **May a pen be the mystery if only its color tells it apart, and the sheets are gray?** No, by rule
-  3. With `--gray`, it's passed over in the dealing and refused by `--mystery`. The trial can't
-  change, so there may be no gray mystery even if another liquid or stop would have had one.
-- **Is "hardest first" judged in gray?** No. The order and each pen's points in the key are those at
-  the bench, in color, and the key doesn't mark a pen that was passed over.
+None.
 
 ## Rules that must always hold
 1. No dye is ever lost or created. It's counted in whole units, and no count goes below zero.

@@ -66,7 +66,10 @@ the liquid, the stop, the frames and the key's points don't change.
 **Gray can change the mystery.** Two pens that differ only in hue can print alike, and a pale one can
 vanish. So a pen is then only fair if it can be told apart both in color and in gray. The others are
 passed over, and the rest keep their order. If none is left, or the one that you named isn't, you get
-no worksheet, a message that says why, and exit code 1.
+no worksheet, a message that says why, and exit code 1. Either way, the key has a line for each pen
+that's fair only in color, which names blank paper or else the pen that's closest to it in gray:
+
+    In gray, Felt tip can't be told from Fineliner, so it can't be a mystery.
 
 The groups' answers leave a dye out only if it shows neither in color nor in gray. If none of a band's
 dyes shows in gray, its line says "(faint)", as a student may or may not see it. Answer 3 then names

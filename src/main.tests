@@ -473,12 +473,18 @@ test "a mystery that's only fair in color is refused in gray, and she's told why
     ("hues out", "no pen can be told from all the others in gray, so there's no mystery"),
     ("shades out --mystery red", "Red can't be told apart in gray, so it can't be the mystery"),
   )
+  reasons = """
+    In gray, Red can't be told from Green, so it can't be a mystery.
+    In gray, Green can't be told from Red, so it can't be a mystery.
+
+    """
   with_labs(() => {
     colored = run_command(command)
     expect colored.exit_code == 0
     expect run_command("{command} --gray") == CommandResult {
       exit_code: 1,
-      stdout: colored.stdout.cut_text("\nThe mystery is").0,
+      stdout: colored.stdout.cut_text("\nThe mystery is").0
+        .replace("ink line.\n", "ink line.\n{reasons}"),
       stderr: "inkclimb: {message}\n",
     }
 

@@ -2,7 +2,7 @@
 import unicode
 import ./compare
 import ./group { Group }
-import ./puzzle
+import ./puzzle { Rival }
 import ./rehearsal { Rehearsal }
 import ./seen
 import ./strip { Seconds, Strip }
@@ -13,7 +13,7 @@ import ./trial
 pub fn clock(seconds: Seconds) -> Text { "{seconds / 60}:{(seconds % 60).zero_pad(2)}" }
 
 pub fn text(rehearsal: Rehearsal) -> Text {
-  var sections: List<Text> = [liquids(rehearsal), advice(rehearsal)]
+  var sections: List<Text> = [liquids(rehearsal), advice(rehearsal) + passed_over(rehearsal)]
   for pen in 0..rehearsal.lab.pens.size {
     sections.push(verdict(rehearsal, pen) + bands(rehearsal.strips[pen]))
   }
@@ -59,14 +59,35 @@ fn advice(rehearsal: Rehearsal) -> Text {
     + if has_gray_sheets { "The worksheets are in gray.\n" } else { "" }
 }
 
+// Writes a line for each pen that's fair in color, but not on the gray sheets.
+fn passed_over(rehearsal: Rehearsal) -> Text {
+  if rehearsal.palette is :color { return "" }
+
+  grays = rehearsal.looks.map(look => look.printed_in(:gray))
+  var lines = ""
+  for pen, listed in rehearsal.lab.pens {
+    rival = puzzle.closest_rival(grays, pen)
+    if not rival.is_told_apart() and puzzle.closest_rival(rehearsal.looks, pen).is_told_apart() {
+      other = rival_name(rehearsal, rival)
+      lines.add("In gray, {listed.name} can't be told from {other}, so it can't be a mystery.\n")
+    }
+  }
+
+  lines
+}
+
+fn rival_name(rehearsal: Rehearsal, rival: Rival) -> Text {
+  if rival.pen is some(other) { rehearsal.lab.pens[other].name } else { "blank paper" }
+}
+
 fn edge_mm(strip: Strip) -> F64 { F64(strip.edge - ink_line) / F64(cells_per_mm) }
 
 fn verdict(rehearsal: Rehearsal, pen: Size) -> Text {
   rival = puzzle.closest_rival(rehearsal.looks, pen)
   relation = if rival.is_told_apart() { "is most like" } else { "can't be told from" }
-  rival_name = if rival.pen is some(other) { rehearsal.lab.pens[other].name } else { "blank paper" }
+  other = rival_name(rehearsal, rival)
   points = rival.points.with_noun("point", "points")
-  "{pen + 1}. {rehearsal.lab.pens[pen].name} {relation} {rival_name} ({points}).\n"
+  "{pen + 1}. {rehearsal.lab.pens[pen].name} {relation} {other} ({points}).\n"
 }
 
 // Lists a strip's dyes from the top down.

@@ -92,11 +92,18 @@ test "with no fair mystery, groups make no difference to the report" {
 
 test "the key says that the worksheets are in gray, if there are any" {
   listed = lab_of(["1 part magenta", "1 part teal", "1 part soot"])
+  reasons = """
+    In gray, Pen 1 can't be told from Pen 2, so it can't be a mystery.
+    In gray, Pen 2 can't be told from Pen 1, so it can't be a mystery.
+
+    """
   expect text(rehearsal.rehearse(listed, 10, 2, palette: :gray))
     == text(rehearsal.rehearse(listed, 10, 2))
-      .replace("ink line.\n", "ink line.\nThe worksheets are in gray.\n")
+      .replace("ink line.\n", "ink line.\nThe worksheets are in gray.\n{reasons}")
   expect text(rehearsal.rehearse(listed, 10, 0, palette: :gray))
-    == text(rehearsal.rehearse(listed, 10, 0)).trim_suffix("\nThe mystery is pen 1, Pen 1.\n")
+    == text(rehearsal.rehearse(listed, 10, 0))
+      .replace("ink line.\n", "ink line.\n{reasons}")
+      .trim_suffix("\nThe mystery is pen 1, Pen 1.\n")
 }
 
 test "answer 3 accepts the next band up if the lowest is faint on the group's own sheet" {
