@@ -520,6 +520,7 @@ table MarkingCase  | arguments: Str                                     | exit_c
   passed_over_pale | "highlighter.lab out --gray --groups 2"            | 0
   passed_over_pair | "black_pens.lab out --minutes 1 --groups 5 --gray" | 0
   passed_over_all  | "hues.lab out --gray"                              | 1
+  capitals         | "capitals.lab out"                                 | 0
 }
 
 test "the owner's marking cases print the keys that she gave" with scenarios {
@@ -529,5 +530,14 @@ test "the owner's marking cases print the keys that she gave" with scenarios {
     expect read_file("{sample.name}.txt") == outcome.stdout
     expect outcome.exit_code == sample.exit_code
     expect_no_wrong_key()
+  })
+}
+
+test "neighboring names in capitals don't print over each other" with scenarios {
+  scenarios.run(main, autostart: false, files: golden, () => {
+    expect run_command("capitals.lab out").exit_code == 0
+    [_, first, second] = strips_on(saved_sheets()[0]) else panic("there are two pens")
+    expect first.name == "ORANGE MARKER" and second.name == "MAROON MARKER"
+    expect second.name_left - first.name_right >= 1.0
   })
 }

@@ -6,6 +6,8 @@ import ./look { Look, Rgb }
 pub data PrintedStrip {
   mark: Text,  // The number at its top.
   name: Text,  // The words under it.
+  name_left: F64,
+  name_right: F64,
   left: F64,
   right: F64,
   ink: List<Rgb>,
@@ -63,6 +65,22 @@ pub fn paints_on(svg: Str) -> List<Rgb> {
     .map(paint => rgb_of(paint.replace("white", "#ffffff")))
 }
 
+// These were read from Liberation Sans, which has Arial's widths. They're in 2048ths of an em, and
+// run from the space to the tilde.
+const advances = [
+  569, 569, 727, 1139, 1139, 1821, 1366, 391, 682, 682, 797, 1196, 569, 682, 569, 569, 1139, 1139,
+  1139, 1139, 1139, 1139, 1139, 1139, 1139, 1139, 569, 569, 1196, 1196, 1196, 1139, 2079, 1366,
+  1366, 1479, 1479, 1366, 1251, 1593, 1479, 569, 1024, 1366, 1139, 1706, 1479, 1593, 1366, 1593,
+  1479, 1366, 1251, 1479, 1366, 1933, 1366, 1366, 1251, 569, 569, 569, 961, 1139, 682, 1139, 1139,
+  1024, 1139, 1139, 569, 1139, 1139, 455, 455, 1024, 455, 1706, 1139, 1139, 1139, 1139, 682, 1024,
+  569, 1139, 1024, 1479, 1024, 1024, 1024, 684, 532, 684, 1196,
+]
+
+// The ellipsis is one em wide, and this takes whatever else isn't ASCII to be the same.
+fn ems_in_arial(text: Str) -> F64 {
+  F64(text.char_list().sum(letter => advances.get(Int(letter) - 32) else 2048)) / 2048.0
+}
+
 fn read_strip(svg: Str, group: Str) -> PrintedStrip {
   [paper, ink, pencil, dashed, ..] = tags_in(group) else panic("a strip has missing parts")
   (left, width) = (number(paper, "x"), number(paper, "width"))
@@ -75,9 +93,17 @@ fn read_strip(svg: Str, group: Str) -> PrintedStrip {
   (top, length) = (zero - number(ink, "y"), number(ink, "height"))
   stops = gradient_stops(svg, attribute(ink, "fill").trim_prefix("url(#").trim_suffix(")"))
   texts = texts_in(group)
+  sizes = tags_in(group).filter(tag => tag.name == "text").map(tag => number(tag, "font-size"))
+  var name_width = 0.0
+  for at in 1..texts.size {
+    name_width = max(name_width, ems_in_arial(texts[at]) * sizes[at])
+  }
+
   PrintedStrip {
     mark: texts[0],
     name: texts[1..].join(" "),
+    name_left: left + (width - name_width) / 2.0,
+    name_right: left + (width + name_width) / 2.0,
     left,
     right: left + width,
     ink: stops.map(stop => rgb_of(attribute(stop, "stop-color"))),
