@@ -81,6 +81,18 @@ fn ems_in_arial(text: Str) -> F64 {
   F64(text.char_list().sum(letter => advances.get(Int(letter) - 32) else 2048)) / 2048.0
 }
 
+// Returns how far across the page the liquid's name ends. Its line also has the bold words "Time:"
+// and "Liquid:", which take six ems, and two spaces.
+pub fn liquid_name_right(svg: Str) -> F64 {
+  line = svg.split_text("<text ").first_where(part => part.contains(">Liquid:<"))
+    else panic("there's no liquid")
+  source = "<text {line.cut_text("</text>").0}"
+  [start, _, second] = tags_in(source) else panic("the liquid's line has other parts")
+  ["Time:", time, "Liquid:", name] = texts_in(source) else panic("it has other words")
+  ems = 6.0 + ems_in_arial(" {time} {name}")
+  number(start, "x") + number(second, "dx") + ems * number(tags_in(svg)[0], "font-size")
+}
+
 fn read_strip(svg: Str, group: Str) -> PrintedStrip {
   [paper, ink, pencil, dashed, ..] = tags_in(group) else panic("a strip has missing parts")
   (left, width) = (number(paper, "x"), number(paper, "width"))

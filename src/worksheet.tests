@@ -1,6 +1,6 @@
 import ./helpers { lab_of, look_of }
 import ./puzzle { deal }
-import ./readers { blanks_on, page_length, paints_on, strips_on, words_on }
+import ./readers { blanks_on, liquid_name_right, page_length, paints_on, strips_on, words_on }
 
 const recipes: List<Str> = [
   "1 part magenta",
@@ -106,6 +106,40 @@ test "a name can't add markup" {
 
 expect label("Mr Okafor's very best fountain pen from the staff room")
   == ["Mr Okafor's", "very best", "fountain pen…"]
+
+// Gives one name to the liquid and to a full row of pens, beside the widest time.
+fn expect_room_for(name: Str) {
+  looks = recipes[..6].map(recipe => look_of(recipe, 150))
+  pens = lab_of(recipes[..6]).pens.map(pen => Pen { ..pen, name })
+  page = svg(pens, deal(looks, 0, 1)[0], name, 86_400)
+  var taken_to = 0.0
+  for strip in strips_on(page) {
+    expect strip.name_left >= taken_to + 1.0
+    expect strip.mark == "?" or strip.name.starts_with(name.first_bytes(7))
+    taken_to = strip.name_right
+  }
+
+  // A printer can't reach the last few millimeters of the page.
+  expect taken_to <= 205.0 and liquid_name_right(page) <= 205.0
+}
+
+type Printable = u8 where '!' <= it <= '~'
+type RunLength = Int where 1 <= it <= 16
+data Run { letter: Printable, length: RunLength, ends_word: Bool }
+
+test "any ASCII names stay on the page, and 1 mm apart" (runs: [Run; 8]) {
+  var name = ""
+  for run in runs {
+    name.add("{Char(run.letter)}".repeat(run.length))
+    if run.ends_word { name.add(" ") }
+  }
+
+  expect_room_for(name.trim())
+}
+
+test "there's room for a long name that's all one character, whichever it is" {
+  expect_room_for("{Char(u8(each(33..=126)))}".repeat(each(13, 100)))
+}
 
 test "only the mysteries that are dealt to groups add rows" {
   many =
