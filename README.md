@@ -23,6 +23,14 @@ pen, which is otherwise the hardest one that can still be identified. The folder
 It exits with 1 if there's no fair mystery (you then get no worksheet), 2 for a mistake in the lab
 file or the command, and 3 if it couldn't save.
 
+## Printing
+
+In a font with Arial's widths, ASCII names stay on the worksheet and at least 1 mm apart. A pen's name
+is wrapped onto up to three lines, and the liquid's has one. What doesn't fit is cut short with "…".
+**In a wider font or another script, names may still overlap or run off the page,** as their widths
+are only guessed. A line has at most 13 characters for a pen and 60 for the liquid, where a Chinese
+character or an emoji counts as two.
+
 ## A class set
 
 With `--groups N`, from 1 to 26, the folder gets `worksheet-A.svg`, `worksheet-B.svg` and so on, in
@@ -160,6 +168,7 @@ Only tested:
 - The drawing. The tests read the frames and the worksheets back, and check their headings, their
   rulers, question 2's rows, and each strip's number, name and colors. An emoji in a name
   is made gray by an SVG filter, so it needs a viewer that applies filters, as a browser does.
+- That ASCII names stay on the page and apart, going by a table of Arial's widths.
 - The words and numbers in the key, that it names each worksheet's mystery, and that neither the
   worksheets nor the frames give the answer away.
 - That a run removes all the old worksheets, and no other file.

@@ -1,9 +1,8 @@
 // The students' worksheet, as an SVG file. Its units are millimeters, so that it prints life size.
 import markup
-import unicode
-import unicode/wrapping
 import ./group { Group }
 import ./lab { Pen }
+import ./label { Room }
 import ./look { Look, Palette, Rgb }
 import ./puzzle { Puzzle }
 import ./rehearsal { Rehearsal }
@@ -19,6 +18,8 @@ const row_height = 142
 const questions_height = 107
 const pens_per_row = 6
 
+const font_size = 3.8
+
 // These are measured across the page, or down from the top of a row.
 const ruler_x = 21
 const mystery_x = 35
@@ -27,7 +28,13 @@ const lane_width = 25
 const paper_width = 16
 const surface = 118  // Where the liquid stood.
 
-const label_columns = 13
+// A pen's name goes under its strip, and leaves a millimeter before the next. The rest is for
+// letters such as j and f, whose ink sticks out past their width.
+const pen_room = Room { width_mm: F64(lane_width) - 1.4, font_size_mm: 2.9, columns: 13 }
+const pen_name_lines = 3
+
+// The liquid's name follows the time, and ends at the right margin even after the longest.
+const liquid_room = Room { width_mm: 139.0, font_size_mm: font_size, columns: 60 }
 
 // The panel behind the mystery strip. Apart from this and the inks, the page is drawn in grays.
 const panel = Rgb { red: 0xe9, green: 0xed, blue: 0xf2 }
@@ -74,7 +81,7 @@ pub fn svg(
   page: Html = """
     <svg xmlns="http://www.w3.org/2000/svg" width="{page_width}mm" height="{page_height}mm"
       viewBox="0 0 {page_width} {page_height}" font-family="Helvetica, Arial, sans-serif"
-      font-size="3.8" fill="#222">
+      font-size="{font_size}" fill="#222">
     <defs>{inks}{filter}</defs>
     <rect width="{page_width}" height="{page_height}" fill="white"/>
     {heading(liquid_name, stop, owner, palette)}
@@ -89,7 +96,7 @@ pub fn svg(
 fn heading(liquid_name: Str, stop: Seconds, owner: Group?, palette: Palette) -> Html {
   trial: Html = """
     <text x="12" y="41"><tspan font-weight="bold">Time:</tspan> {report.clock(stop)}<tspan dx="8"
-      font-weight="bold">Liquid:</tspan> {unicode.truncate(liquid_name, 60)}</text>
+      font-weight="bold">Liquid:</tspan> {label.shortened(liquid_name, liquid_room)}</text>
     """
   """
     <text x="12" y="20" font-size="7.5" font-weight="bold">Which pen wrote the note?</text>{group_label(owner)}
@@ -199,8 +206,9 @@ fn paper(middle: Int, ink: Str, edge: Size, mark: Str, name: Str, palette: Palet
   (left, right) = (middle - paper_width / 2, middle + paper_width / 2)
   (edge_y, start_y) = (y_of(edge), y_of(ink_line))
   var lines = List<Html>()
-  for at, line in label(name) {
-    lines.push("<text x='{middle}' y='{surface + 6 + at * 4}' font-size='2.9'>{line}</text>")
+  for at, line in label.wrapped(name, pen_room, pen_name_lines) {
+    y = surface + 6 + at * 4
+    lines.push("<text x='{middle}' y='{y}' font-size='{pen_room.font_size_mm}'>{line}</text>")
   }
 
   caption = filter_name("{lines}", name, palette)
@@ -214,13 +222,6 @@ fn paper(middle: Int, ink: Str, edge: Size, mark: Str, name: Str, palette: Palet
     </g>
 
     """
-}
-
-// Fits a pen's name into three lines under its strip.
-fn label(name: Str) -> List<Text> {
-  var lines = wrapping.at_spaces(name, F64(label_columns), word => F64(unicode.display_width(word)))
-  if lines.size > 3 { lines = [lines[0], lines[1], lines[2..].join(" ")] }
-  lines.map(line => unicode.truncate(line, label_columns))
 }
 
 // Extra rows are closer together, so that six leave a margin that a printer can reach.

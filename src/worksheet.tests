@@ -104,8 +104,15 @@ test "a name can't add markup" {
   expect text.contains("&lt;b&gt;R&amp;D") and not text.contains("<b>")
 }
 
-expect label("Mr Okafor's very best fountain pen from the staff room")
+fn lines_of(name: Str) -> List<Text> { label.wrapped(name, pen_room, pen_name_lines) }
+
+expect lines_of("Mr Okafor's very best fountain pen from the staff room")
   == ["Mr Okafor's", "very best", "fountain pen…"]
+
+expect lines_of("Orange marker") == ["Orange marker"]
+expect lines_of("ORANGE MARKER") == ["ORANGE", "MARKER"]
+expect lines_of("WWWWWWWWW") == ["WWWWWWW…"]
+expect lines_of("Чёрный маркер 万年筆万年筆万年筆") == ["Чёрный маркер", "万年筆万年筆…"]
 
 // Gives one name to the liquid and to a full row of pens, beside the widest time.
 fn expect_room_for(name: Str) {
