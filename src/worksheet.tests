@@ -99,6 +99,10 @@ test "the questions make room for each band's row, and six pens with six rows fi
   expect lines[rows + 3] <= page_length(page) - 10.0
 }
 
+test "the worksheet says which ruler to use" {
+  expect words_on(sheet(2, 0)).contains("Measure with the printed ruler.")
+}
+
 test "a name can't add markup" {
   text = sheet(2, 0, "<b>R&D</b>")
   expect text.contains("&lt;b&gt;R&amp;D") and not text.contains("<b>")
