@@ -99,8 +99,15 @@ test "the questions make room for each band's row, and six pens with six rows fi
   expect lines[rows + 3] <= page_length(page) - 10.0
 }
 
-test "the worksheet says which ruler to use" {
-  expect words_on(sheet(2, 0)).contains("Measure with the printed ruler.")
+test "every kind of worksheet says which ruler to use among its questions, in no extra room" {
+  (pens, length) = each((2, 297.0), (7, 439.0))
+  (owner, rows, overflow): (Group?, Size, F64) = each((none, 4, 0.0), (0, 6, 0.0), (25, 7, 7.0))
+  looks = recipes[..pens].map(recipe => look_of(recipe, 150))
+  made = deal(looks, none, 1, each(Palette.all))[0]
+  page = svg(lab_of(recipes[..pens]).pens, made, "Water", 150, owner, rows)
+  last_part = page.split_text(`<g transform=`).last() else panic("there are no questions")
+  expect words_on(last_part).contains(" Measure with the printed ruler. ")
+  expect page_length(page) == length + overflow
 }
 
 test "a name can't add markup" {
