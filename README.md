@@ -25,6 +25,10 @@ file or the command, and 3 if it couldn't save.
 
 ## Printing
 
+**For life size, print with no margins.** A browser's usual margins shrink the sheet, and a student's
+own ruler then reads less than the key. The ruler on the sheet shrinks with it, so every worksheet says
+"Measure with the printed ruler."
+
 In a font with Arial's widths, ASCII names stay on the worksheet and at least 1 mm apart. A pen's name
 is wrapped onto up to three lines, and the liquid's has one. What doesn't fit is cut short with "…".
 **In a wider font or another script, names may still overlap or run off the page,** as their widths

@@ -241,6 +241,7 @@ fn questions(band_rows: Size, palette: Palette) -> Html {
 
   """
     <text x="12" y="3">1. How high did the wet edge climb?</text>{rule(76, 96, 3)}<text x="98" y="3">mm</text>
+    <text x="134" y="3" font-weight="bold">Measure with the printed ruler.</text>
     <text x="12" y="13">2. Measure to the middle of each band that you can see on the mystery strip.</text>
     <g font-size="3.3" font-weight="bold">
     <text x="18" y="21">{column}</text><text x="78" y="21">Height in mm</text>
