@@ -131,9 +131,10 @@ Proved, for any lab:
   is up, and at no other time. Each trial is scored on its own strips, by the counts and differences
   above, and none has a better score than the one picked. Only the lab and your time decide which that
   is, so `--gray` can't change it.
-- **Each mystery is fair.** On its worksheet's strips, in color or in gray, it's at least 25 points
-  from every other pen and from blank paper. Each other strip differs from it at some height where
-  they aren't both black. No other pen lists the same dyes and parts in the same order.
+- **Each mystery is fair.** It's at least 25 points from every other pen and from blank paper in
+  color, and in gray too if its worksheet is gray. Each other strip on the sheet differs from it at
+  some height where they aren't both black. No other pen lists the same dyes and parts in the same
+  order.
 - **Which pen it is.** The first mystery is the pen that you named, or else the fair one that's
   hardest in color. A pen is refused only if it isn't fair. If no pen is fair in color, no other
   liquid or half minute within your time has one that is. That doesn't hold in gray, where you may
@@ -163,8 +164,6 @@ Only tested:
   eye on sample inks.
 - That two pens with the same mixture, listed in another order or with all the parts multiplied, are
   never the mystery.
-- That a gray sheet's mystery is also fair in color. The pens that are lined up for dealing are proved
-  fair both ways, but it isn't proved that no other pen is dealt.
 - That of two trials which tie in everything, the first wins.
 - That once the fair pens run out, they're dealt again in the same order.
 - Which dyes show and which join, and each band's name, height and place in the list.

@@ -140,6 +140,7 @@ pub fn deal(looks: [Look], wanted: Size?, sheets: Size, palette: Palette = :colo
     made.palette == palette and made.looks == as_printed(looks, palette)
   }
 
+  claim every made in result { is_fair_in(looks, palette, made.mystery) }
   claim if wanted is some(pen) {
     if result.size > 0 { result[0].mystery == pen } else { not is_fair_in(looks, palette, pen) }
   } else {

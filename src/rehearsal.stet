@@ -28,6 +28,8 @@ pub type Rehearsal {
   claim every made in @puzzles {
     made.palette == @palette and made.looks == puzzle.as_printed(@looks, @palette)
   }
+  // Every mystery is fair at the bench, in color, however its worksheet is printed.
+  claim every made in @puzzles { is_fair(@looks, made.mystery) }
   // No other pen is filled with a mystery's ink.
   claim every made in @puzzles {
     every other, pen in @lab.pens {
