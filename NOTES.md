@@ -35,6 +35,8 @@ None.
   answers leave those out.
 - More than six pens make one longer page, with the mystery repeated in each row. More than six rows
   in question 2 make a longer page too. Without `--groups`, it always has four.
+- Question 2's rows count every line in the answers, even a band that's faint or runs into another.
+- If no pen is fair in gray, she isn't told whether another liquid or stop would have had one.
 - A liquid's time and `--minutes` are from 1 to 1,440, and a dye's parts from 1 to 1,000,000. A dye
   with less than a millionth of a pen may get no units.
 - A lab file's lines may come in any order. A comment takes a whole line. Any line break ends a line,

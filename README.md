@@ -118,6 +118,9 @@ be told from all the others and from blank paper. Ties go to the most pairs told
 largest difference in the weakest of those pairs, then the largest total difference, and then the
 shorter wait.
 
+**Pens that differ only by a trace of dye may get a very short run,** which stops before their dyes
+have parted. That's because a trace is plainest before it spreads.
+
 ## What's proved, and what's tested
 
 Proved, for any lab:

@@ -1,5 +1,8 @@
 # Reviews
 
+The two reviews of 2027-01-08 have nothing open. The ticket "Five faults in printing and marking"
+settled their bug and their questions.
+
 ## 2027-01-08, after gray worksheets (b39b301)
 
 **No bug found.** Five things about `--gray` are for the owner to decide, below.
