@@ -219,6 +219,7 @@ type Ink = magenta | teal | green | primrose | filler | soot
 test "every pen that the key calls distinct is dealt, or else the key says why not" (
   inks: [Ink; 4],
 ) {
+  set_time_limit(120s)
   palette = each(Palette.all)
   recipes = inks.map(ink => "1 part {ink.name}")
   rehearsed = rehearsal.rehearse(lab_of(recipes.map(recipe => recipe[..])), 10, none, 4, palette)
