@@ -23,36 +23,36 @@ None.
 11. `--gray` never changes the liquid, the stop or the frames.
 
 ## Other rules that a user would notice
+
+### The lab file
+- Its lines may come in any order. A comment takes a whole line. Any line break ends a line, even a
+  word processor's soft one.
+- Names match whatever their case and the spaces between their words, in the file and in `--mystery`.
+  They can't have a comma or a colon.
+- A liquid's time and `--minutes` are from 1 to 1,440, and a dye's parts from 1 to 1,000,000. A dye
+  with less than a millionth of a pen may get no units.
+
+### The trial and the mystery
+- The clock starts when the liquid has wetted the ink line, and a strip's top is 10 cm above that line.
 - Pens are told apart by their colors and not their recipes, so two dyes of one color that cling
   alike count as the same. Color blindness isn't allowed for, and nor are gray photocopies of a
   worksheet that was made without `--gray`.
-- A mixture is in proportions, so more of the same ink never makes a different pen.
-- The clock starts when the liquid has wetted the ink line, so no frame shows color on dry paper.
-- With no fair mystery, the frames and the report are still saved.
 - `--mystery` doesn't change the trial. A pen that can't be told apart in the clearest one is
   refused, even if another would show it.
-- Under each pen, the key lists every dye, even a white one or one of a few units. Only the groups'
-  answers leave those out.
-- More than six pens make one longer page, with the mystery repeated in each row. More than six rows
-  in question 2 make a longer page too. Without `--groups`, it always has four.
-- Question 2's rows count every line in the answers, even a band that's faint or runs into another.
-- If no pen is fair in gray, she isn't told whether another liquid or stop would have had one.
-- A liquid's time and `--minutes` are from 1 to 1,440, and a dye's parts from 1 to 1,000,000. A dye
-  with less than a millionth of a pen may get no units.
-- A lab file's lines may come in any order. A comment takes a whole line. Any line break ends a line,
-  even a word processor's soft one.
-- Names match whatever their case and the spaces between their words, in the file and in `--mystery`.
-  They can't have a comma or a colon.
-- A trial stops when the liquid is 10 cm above the ink line, at the latest. If two liquids tie in
-  everything, the one that's listed first wins.
 - The same lab and options always give the same files, and so the same mystery.
-- A run replaces the frames and the key in its folder. With or without `--groups`, it first removes
-  `worksheet.svg` and `worksheet-A.svg` to `worksheet-Z.svg`, even if it makes no new ones. Other
-  files stay. Runs that save in the same folder take turns.
-- If one of those files is the lab file, by its name or through a link, the run stops there and exits
-  with 3, like any other that can't save.
-- A run that's cut short may leave old and new frames mixed, and only some of the worksheets, or
-  none.
+
+### The key and the pictures
+- Under each pen, the key lists every dye, even a white one or one of a few units.
+- A worksheet that doesn't fit on A4 is one longer page, with the mystery repeated in each row of pens.
+- Question 2 always has four rows without `--groups`. With it, the rows count every line in the
+  answers, even a band that's faint or runs into another.
 - The frames don't show the mystery strip, so they can be played to the class.
 - The frames' labels have only Latin capitals, digits and ASCII punctuation, and show a box for
-  anything else. Long names are cut short in the pictures, where each pen also has its number.
+  anything else. A long name there is cut short.
+
+### Saving
+- A run replaces the frames and the key in its folder, even if there's no fair mystery.
+- If a file that it would replace or remove is the lab file, by its name or through a link, the run
+  stops there and exits with 3.
+- A run that's cut short may leave old and new frames mixed, and only some of the worksheets, or
+  none.
