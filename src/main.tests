@@ -6,60 +6,25 @@ import server/scenarios {
 import ./helpers { ink_of, look_afresh }
 import ./readers { blanks_on, page_length, paints_on, strips_on, words_on }
 
-const black_pens: [u8] = embed "../examples/black-pens.txt"
+// golden/ has the labs that the tests run, and the keys that they should print.
+const golden = embed "golden/"
+const examples = embed "../examples/"
 
 const letters = "ABCDEFGHIJKLMNOPQRSTUVWXYZ"
 
-// With less lemon, the example is clearest before its second liquid has reached the top.
-fn paler_pens() -> Text {
-  black_pens.utf8_lossy().replace("3 parts lemon", "2 parts lemon")
+// Runs a test's commands on a machine that starts with the files in golden/ and examples/.
+fn with_labs(scene: fn()) {
+  scenarios.run(main, autostart: false, files: golden[..] + examples[..], scene)
 }
 
-// The first two pens have different dyes that look the same.
-const twins = """
-  liquid Water: 2 minutes
-  dye Rose: #f03c8c, 50% in water
-  dye Pink: #f23e8e, 50% in water
-  dye Soot: #383838, 100% in water
-  pen First: 1 part rose
-  pen Second: 1 part pink
+fn text_of(path: Str) -> Text { read_file(path) else panic("there's no file {path}") }
 
-  """
-
-// Either pen can be the mystery.
-const pair = """
-  liquid Water: 1 minute
-  dye Rose: #f03c8c, 50% in water
-  dye Soot: #383838, 100% in water
-  pen Red: 1 part rose
-  pen Black: 1 part soot
-  """
-
-// These pens are far apart in color, and much the same in gray.
-const hues = """
-  liquid Water: 1 minute
-  dye Rose: #f03c8c, 50% in water
-  dye Green: #20a868, 50% in water
-  dye Soot: #383838, 100% in water
-  pen Red: 1 part rose
-  pen Green: 1 part green
-
-  """
-
-// Runs a test's commands on a machine that starts with these files.
-fn with_labs(scene: fn()) {
-  files: List<(Text, Text)> = [
-    ("black", black_pens.utf8_lossy()),
-    ("paler", paler_pens()),
-    ("twins", twins),
-    ("trio", twins + "pen Odd one: 1 part soot"),
-    ("pair", pair),
-    ("hues", hues),
-    ("shades", hues + "pen Black: 1 part soot"),
-    ("wrong", twins + "pen Third: 1 part teal"),
-    ("empty", ""),
-  ]
-  scenarios.run(main, autostart: false, files: files.map(file => (file.0[..], file.1.bytes)), scene)
+// Saves paler.lab, which is the example with less lemon. Its best liquid isn't its first, and its
+// best stop isn't the last that's tried.
+fn save_paler_lab() -> Lab {
+  text = text_of("black-pens.txt").replace("3 parts lemon", "2 parts lemon")
+  write_file("paler.lab", text)
+  lab.parse(text)
 }
 
 test "the report gives the trial, each pen's bands, and the mystery" with scenarios {
@@ -84,37 +49,40 @@ test "the report gives the trial, each pen's bands, and the mystery" with scenar
 
     """
   with_labs(() => {
-    expect run_command("trio out") == CommandResult { stdout: expected }
+    expect run_command("trio.lab out") == CommandResult { stdout: expected }
   })
 }
 
 test "the example's pens are clearest in salt water, if there's time" with scenarios {
   with_labs(() => {
-    expect run_command("black out").stdout.contains("Use Salt water, and stop at 16:00,")
-    expect run_command("black out --minutes 2").stdout.contains("Use Salt water, and stop at 2:00,")
+    expect run_command("black-pens.txt out").stdout.contains("Use Salt water, and stop at 16:00,")
+    expect run_command("black-pens.txt out --minutes 2").stdout
+      .contains("Use Salt water, and stop at 2:00,")
   })
 }
 
 test "she can name the mystery, unless it has a twin" with scenarios {
   with_labs(() => {
-    expect run_command("black out --mystery marker").stdout
+    expect run_command("black-pens.txt out --mystery marker").stdout
       .ends_with("The mystery is pen 5, Marker.\n")
 
-    refused = run_command("trio out --mystery second")
+    refused = run_command("trio.lab out --mystery second")
     expect refused.exit_code == 1 and not refused.stdout.contains("mystery")
     expect refused.stderr
       == "inkclimb: Second can't be told apart in the clearest trial, so it can't be the mystery\n"
   })
 }
 
-test "she can name the mystery just as her lab file spells it" {
-  listed = lab.parse("{pair}\npen Felt  tip: 1 part rose")
-  expect find_pen(listed, "Felt  tip") == 2
+test "she can name the mystery just as her lab file spells it" with scenarios {
+  with_labs(() => {
+    listed = lab.parse(text_of("pair.lab") + "pen Felt  tip: 1 part rose")
+    expect find_pen(listed, "Felt  tip") == 2
+  })
 }
 
 test "with only twins, the report says why there's no mystery" with scenarios {
   with_labs(() => {
-    outcome = run_command("twins out")
+    outcome = run_command("twins.lab out")
     expect outcome.exit_code == 1
     expect outcome.stdout.contains("1. First can't be told from Second (0 points).")
     expect outcome.stderr
@@ -124,7 +92,7 @@ test "with only twins, the report says why there's no mystery" with scenarios {
 
 test "the frames run from the start to the stop" with scenarios {
   with_labs(() => {
-    _ = run_command("trio out")
+    _ = run_command("trio.lab out")
     first = read_file_bytes("out/frames/00.ppm") else panic("there's no first frame")
     last = read_file_bytes("out/frames/60.ppm") else panic("there's no last frame")
     expect first.starts_with("P6\n492 620\n255\n") and first.size == 15 + 492 * 620 * 3
@@ -134,11 +102,17 @@ test "the frames run from the start to the stop" with scenarios {
 }
 
 test "each frame shows the trial in the key, at the time on its clock" with scenarios {
-  listed = lab.parse(paler_pens())
   with_labs(() => {
+    listed = save_paler_lab()
+
     // The mystery isn't used below, so the frames can't give it away.
     key = run_command(
-      each("paler out", "paler out --mystery marker", "paler out --groups 3", "paler out --gray")
+      each(
+        "paler.lab out",
+        "paler.lab out --mystery marker",
+        "paler.lab out --groups 3",
+        "paler.lab out --gray",
+      )
     ).stdout
     expect key.contains("Use Salt water, and stop at 15:00,")
     for number in 0..=60 {
@@ -154,25 +128,24 @@ test "each frame shows the trial in the key, at the time on its clock" with scen
 test "the worksheet's mystery is the pen that the saved key names" with scenarios {
   (number, name) = each((2, "Fineliner"), (5, "Marker"))
   with_labs(() => {
-    printed = run_command("black out --mystery {name}").stdout
+    printed = run_command("black-pens.txt out --mystery {name}").stdout
     expect printed.ends_with("The mystery is pen {number}, {name}.\n")
     expect read_file("out/answer-key.txt") == printed
 
-    sheet = read_file("out/worksheet.svg") else panic("there's no worksheet")
+    sheet = text_of("out/worksheet.svg")
     for pen in 1..=5 {
       expect (ink_of(sheet, "pen-{pen}") == ink_of(sheet, "mystery")) == (pen == number)
     }
   })
 }
 
-// This lab's best liquid isn't its first, and its best stop isn't the last that's tried.
 test "the worksheet names the trial in the key, and shows each pen as it is then" with scenarios {
-  listed = lab.parse(paler_pens())
   with_labs(() => {
-    key = run_command("paler out --mystery rollerball").stdout
+    listed = save_paler_lab()
+    key = run_command("paler.lab out --mystery rollerball").stdout
     expect key.contains("Use Salt water, and stop at 15:00, when the wet edge is 96.5 mm above")
 
-    sheet = read_file("out/worksheet.svg") else panic("there's no worksheet")
+    sheet = text_of("out/worksheet.svg")
     expect words_on(sheet).contains(" Time: 15:00 Liquid: Salt water ")
 
     strips = strips_on(sheet)
@@ -186,9 +159,9 @@ test "the worksheet names the trial in the key, and shows each pen as it is then
 
 test "a run with no mystery doesn't leave an earlier run's worksheet" with scenarios {
   with_labs(() => {
-    expect run_command("trio out").exit_code == 0
+    expect run_command("trio.lab out").exit_code == 0
     expect read_file("out/worksheet.svg") is not none
-    expect run_command(each("twins out", "trio out --mystery first")).exit_code == 1
+    expect run_command(each("twins.lab out", "trio.lab out --mystery first")).exit_code == 1
     expect read_file("out/worksheet.svg") is none
   })
 }
@@ -201,7 +174,7 @@ test "a run removes every lettered worksheet, and no other file" with scenarios 
   with_labs(() => {
     for letter in letters.chars { write_file("out/worksheet-{letter}.svg", "old") }
     for name in others { write_file("out/{name}", "hers") }
-    _ = run_command(each("pair out", "twins out"))
+    _ = run_command(each("pair.lab out", "twins.lab out"))
     for letter in letters.chars { expect read_file("out/worksheet-{letter}.svg") is none }
     for name in others { expect read_file("out/{name}") == "hers" }
   })
@@ -215,7 +188,7 @@ fn solve(sheet: Str) -> Text {
   "{answers[0].mark}, {answers[0].name}"
 }
 
-fn saved_key() -> Text { read_file("out/answer-key.txt") else panic("there's no key") }
+fn saved_key() -> Text { text_of("out/answer-key.txt") }
 
 fn saved_groups() -> Text {
   letters.char_list()
@@ -242,13 +215,13 @@ fn expect_no_wrong_key() {
 
 test "each group's worksheet differs only in its letter and its mystery" with scenarios {
   with_labs(() => {
-    printed = run_command("black out --minutes 5 --groups 7").stdout
+    printed = run_command("black-pens.txt out --minutes 5 --groups 7").stdout
     expect saved_key() == printed and saved_groups() == "ABCDEFG"
     expect_no_wrong_key()
 
     var answers = List<Text>(), remainders = Set<Text>()
     for letter in "ABCDEFG".chars {
-      sheet = read_file("out/worksheet-{letter}.svg") else panic("it was just listed")
+      sheet = text_of("out/worksheet-{letter}.svg")
       answers.push(solve(sheet))
       remainders.add(
         sheet.replace("mystery' {ink_of(sheet, "mystery")}", "").replace("Group {letter}", "")
@@ -262,8 +235,8 @@ test "each group's worksheet differs only in its letter and its mystery" with sc
 
 test "whatever fails, a worksheet is never left beside another run's key" with scenarios {
   with_labs(() => {
-    expect run_command("pair out --mystery red").exit_code == 0
-    outcome = simulate(() => run_command("pair out --mystery black"))
+    expect run_command("pair.lab out --mystery red").exit_code == 0
+    outcome = simulate(() => run_command("pair.lab out --mystery black"))
     expect_no_wrong_key()
     if outcome.exit_code == 0 {
       expect read_file("out/worksheet.svg") is not none
@@ -277,9 +250,9 @@ test "a file that can't be saved is reported, and leaves no worksheet with a wro
     with scenarios {
   name = each("worksheet.svg", "frames/00.ppm", "frames/60.ppm", "answer-key.txt")
   with_labs(() => {
-    expect run_command("pair out --mystery red").exit_code == 0
+    expect run_command("pair.lab out --mystery red").exit_code == 0
     main_host().edit_disk(disk => { disk.denied = ["out/{name}"] })
-    outcome = run_command("pair out --mystery black")
+    outcome = run_command("pair.lab out --mystery black")
     expect outcome.exit_code == 3 and outcome.stderr.starts_with("inkclimb: out/{name}: ")
 
     main_host().edit_disk(disk => { disk.denied = [] })
@@ -290,8 +263,8 @@ test "a file that can't be saved is reported, and leaves no worksheet with a wro
 
 test "whatever fails, no group's worksheet is left beside another run's key" with scenarios {
   with_labs(() => {
-    expect run_command("pair out --mystery red --groups 3").exit_code == 0
-    outcome = simulate(() => run_command("pair out --mystery black --groups 2"))
+    expect run_command("pair.lab out --mystery red --groups 3").exit_code == 0
+    outcome = simulate(() => run_command("pair.lab out --mystery black --groups 2"))
     expect_no_wrong_key()
     if outcome.exit_code == 0 {
       expect saved_groups() == "AB" and saved_key() == outcome.stdout
@@ -302,9 +275,9 @@ test "whatever fails, no group's worksheet is left beside another run's key" wit
 test "a class set that's stopped at a file, and then loses power, has no wrong key" with scenarios {
   name = each("worksheet-B.svg", "worksheet.svg", "frames/00.ppm", "answer-key.txt")
   with_labs(() => {
-    expect run_command("pair out --mystery red --groups 3").exit_code == 0
+    expect run_command("pair.lab out --mystery red --groups 3").exit_code == 0
     main_host().edit_disk(disk => { disk.denied = ["out/{name}"] })
-    outcome = run_command("pair out --mystery black --groups 2")
+    outcome = run_command("pair.lab out --mystery black --groups 2")
     expect outcome.exit_code == 3 and outcome.stderr.starts_with("inkclimb: out/{name}: ")
 
     main_host().edit_disk(disk => {
@@ -323,13 +296,13 @@ test "a run waits for one that's still saving in its folder" with scenarios {
     write_file("out/worksheet.svg", "old")
     write_file("out/frames/00.ppm", "old")
     set_disk_fault(:stalled("out/frames"))
-    first = start_command("pair out --mystery red")
+    first = start_command("pair.lab out --mystery red")
     wait(1s)
     expect read_file("out/worksheet.svg") is none
 
     // A run that didn't wait would remove this before it reached the folder that's held up.
     write_file("out/worksheet.svg", "untouched")
-    second = start_command("pair out --mystery black")
+    second = start_command("pair.lab out --mystery black")
     wait(1s)
     expect read_file("out/worksheet.svg") == "untouched"
 
@@ -343,9 +316,9 @@ test "a run waits for one that's still saving in its folder" with scenarios {
 
 test "a lab file that has the name of the key isn't replaced" with scenarios {
   with_labs(() => {
-    write_file("out/answer-key.txt", pair)
+    write_file("out/answer-key.txt", text_of("pair.lab"))
     outcome = run_command("out/answer-key.txt out")
-    expect read_file("out/answer-key.txt") == pair
+    expect read_file("out/answer-key.txt") == text_of("pair.lab")
     expect outcome == CommandResult {
       exit_code: 3,
       stderr: "inkclimb: out/answer-key.txt: it's the lab file, so save in another folder\n",
@@ -355,16 +328,16 @@ test "a lab file that has the name of the key isn't replaced" with scenarios {
 
 test "an output folder that can't be made is reported" with scenarios {
   with_labs(() => {
-    outcome = run_command("trio twins")
-    expect outcome.exit_code == 3 and outcome.stderr.starts_with("inkclimb: twins")
+    outcome = run_command("trio.lab twins.lab")
+    expect outcome.exit_code == 3 and outcome.stderr.starts_with("inkclimb: twins.lab")
   })
 }
 
-table BadInput | arguments: Str             | message: Str {
-  missing_file | "lost out"                 | "lost: no such file or folder"
-  wrong_line   | "wrong out"                | `wrong:7: there's no dye named "teal"`
-  empty_file   | "empty out"                | "empty: list at least one liquid"
-  unknown_pen  | "trio out --mystery quill" | `there's no pen named "quill"`
+table BadInput | arguments: Str                 | message: Str {
+  missing_file | "lost.lab out"                 | "lost.lab: no such file or folder"
+  wrong_line   | "wrong.lab out"                | `wrong.lab:7: there's no dye named "teal"`
+  empty_file   | "empty.lab out"                | "empty.lab: list at least one liquid"
+  unknown_pen  | "trio.lab out --mystery quill" | `there's no pen named "quill"`
 }
 
 test "bad input is refused with its reason" with scenarios {
@@ -374,21 +347,18 @@ test "bad input is refused with its reason" with scenarios {
         == CommandResult { exit_code: 2, stderr: "inkclimb: {bad.message}\n" }
     }
 
-    expect run_command("trio out --minutes 0").exit_code == 2
+    expect run_command("trio.lab out --minutes 0").exit_code == 2
   })
 }
 
 test "the groups are a whole number from 1 to 26" with scenarios {
   with_labs(() => {
     for count in ["0", "27", "-1", "2.5", "two", "99999999999999999999", ""] {
-      outcome = run_command("pair out --groups {count}")
+      outcome = run_command("pair.lab out --groups {count}")
       expect outcome.exit_code == 2 and outcome.stdout == "" and outcome.stderr.contains("--groups")
     }
   })
 }
-
-// This has the labs below, and the report that each case should print.
-const golden = embed "golden/"
 
 table ClassSet | arguments: Str                             | exit_code: Int {
   one_each     | "three.lab out --groups 3"                 | 0
@@ -402,7 +372,7 @@ table ClassSet | arguments: Str                             | exit_code: Int {
 
 test "the owner's class sets print the keys that she gave" with scenarios {
   sample = each(ClassSet.all)
-  scenarios.run(main, autostart: false, files: golden, () => {
+  with_labs(() => {
     outcome = run_command(sample.arguments)
     expect read_file("{sample.name}.txt") == outcome.stdout
       and outcome.exit_code == sample.exit_code
@@ -411,25 +381,25 @@ test "the owner's class sets print the keys that she gave" with scenarios {
 }
 
 test "a class set and a single worksheet replace each other" with scenarios {
-  scenarios.run(main, autostart: false, files: golden, () => {
+  with_labs(() => {
     write_file("out/worksheet.svg", "old")
     expect run_command("rainbow.lab out --groups 26").exit_code == 0
     expect read_file("out/worksheet.svg") is none
     for letter in letters.chars {
-      sheet = read_file("out/worksheet-{letter}.svg") else panic("{letter} has no worksheet")
+      sheet = text_of("out/worksheet-{letter}.svg")
       expect blanks_on(sheet, 78.0).size == 6 and page_length(sheet) == 297.0
     }
 
     expect run_command("rainbow.lab out").exit_code == 0
-    single = read_file("out/worksheet.svg") else panic("there's no worksheet")
+    single = text_of("out/worksheet.svg")
     expect saved_groups() == "" and blanks_on(single, 78.0).size == 4
   })
 }
 
 test "with no fair mystery, groups get no worksheets and change nothing" with scenarios {
-  command = each("twins out", "trio out --mystery first")
+  command = each("twins.lab out", "trio.lab out --mystery first")
   with_labs(() => {
-    expect run_command("pair out --groups 3").exit_code == 0
+    expect run_command("pair.lab out --groups 3").exit_code == 0
     outcome = run_command("{command} --groups 2")
     expect saved_groups() == "" and read_file("out/worksheet.svg") is none
     expect outcome.exit_code == 1 and outcome == run_command(command)
@@ -451,7 +421,7 @@ fn saved_sheets() -> List<Text> {
 }
 
 test "the owner's gray cases print the keys that she gave, and leave their sheets" with scenarios {
-  scenarios.run(main, autostart: false, files: golden, () => {
+  with_labs(() => {
     for sample in GrayCase.all {
       outcome = run_command(sample.arguments)
       expect read_file("{sample.name}.txt") == outcome.stdout and saved_key() == outcome.stdout
@@ -470,8 +440,11 @@ test "the owner's gray cases print the keys that she gave, and leave their sheet
 
 test "a mystery that's only fair in color is refused in gray, and she's told why" with scenarios {
   (command, message) = each(
-    ("hues out", "no pen can be told from all the others in gray, so there's no mystery"),
-    ("shades out --mystery red", "Red can't be told apart in gray, so it can't be the mystery"),
+    ("hue_pair.lab out", "no pen can be told from all the others in gray, so there's no mystery"),
+    (
+      "hue_trio.lab out --mystery red",
+      "Red can't be told apart in gray, so it can't be the mystery",
+    ),
   )
   reasons = """
     In gray, Red can't be told from Green, so it can't be a mystery.
@@ -494,14 +467,14 @@ test "a mystery that's only fair in color is refused in gray, and she's told why
 
 test "groups share a mystery before any gets one that's only fair in color" with scenarios {
   with_labs(() => {
-    expect run_command("shades out --gray --groups 3").exit_code == 0
+    expect run_command("hue_trio.lab out --gray --groups 3").exit_code == 0
     expect saved_sheets().map(sheet => solve(sheet)) == ["3, Black", "3, Black", "3, Black"]
     expect_no_wrong_key()
   })
 }
 
 test "with no fair mystery in color, gray changes nothing" with scenarios {
-  command = each("twins out", "trio out --mystery first")
+  command = each("twins.lab out", "trio.lab out --mystery first")
   with_labs(() => {
     expect run_command("{command} --gray") == run_command(command)
   })
@@ -509,7 +482,9 @@ test "with no fair mystery in color, gray changes nothing" with scenarios {
 
 test "--gray takes no value" with scenarios {
   value = each("=true", " yes")
-  with_labs(() => { expect run_command("pair out --gray{value}").exit_code == 2 })
+  with_labs(() => {
+    expect run_command("pair.lab out --gray{value}").exit_code == 2
+  })
 }
 
 table MarkingCase  | arguments: Str                                     | exit_code: Int {
@@ -518,14 +493,14 @@ table MarkingCase  | arguments: Str                                     | exit_c
   parted_hues      | "faint.lab out --groups 3"                         | 0
   faint_band       | "faint.lab out --gray --groups 3"                  | 0
   passed_over_pale | "highlighter.lab out --gray --groups 2"            | 0
-  passed_over_pair | "black_pens.lab out --minutes 1 --groups 5 --gray" | 0
-  passed_over_all  | "hues.lab out --gray"                              | 1
+  passed_over_pair | "black-pens.txt out --minutes 1 --groups 5 --gray" | 0
+  passed_over_all  | "parted_by_alcohol.lab out --gray"                 | 1
   capitals         | "capitals.lab out"                                 | 0
 }
 
 test "the owner's marking cases print the keys that she gave" with scenarios {
   sample = each(MarkingCase.all)
-  scenarios.run(main, autostart: false, files: golden, () => {
+  with_labs(() => {
     outcome = run_command(sample.arguments)
     expect read_file("{sample.name}.txt") == outcome.stdout
     expect outcome.exit_code == sample.exit_code
@@ -534,7 +509,7 @@ test "the owner's marking cases print the keys that she gave" with scenarios {
 }
 
 test "neighboring names in capitals don't print over each other" with scenarios {
-  scenarios.run(main, autostart: false, files: golden, () => {
+  with_labs(() => {
     expect run_command("capitals.lab out").exit_code == 0
     [_, first, second] = strips_on(saved_sheets()[0]) else panic("there are two pens")
     expect first.name == "ORANGE MARKER" and second.name == "MAROON MARKER"

@@ -1,0 +1,6 @@
+# Either pen can be the mystery.
+liquid Water: 1 minute
+dye Rose: #f03c8c, 50% in water
+dye Soot: #383838, 100% in water
+pen Red: 1 part rose
+pen Black: 1 part soot
