@@ -4,7 +4,7 @@ import server/scenarios {
   wait, write_file,
 }
 import ./helpers { ink_of, look_afresh }
-import ./readers { blanks_on, page_length, paints_on, strips_on, words_on }
+import ./readers { blanks_on, is_all_gray, page_length, strips_on, words_on }
 
 // golden/ has the labs that the tests run, and the keys that they should print.
 const golden = embed "golden/"
@@ -360,23 +360,64 @@ test "the groups are a whole number from 1 to 26" with scenarios {
   })
 }
 
-table ClassSet | arguments: Str                             | exit_code: Int {
-  one_each     | "three.lab out --groups 3"                 | 0
-  named_first  | "three.lab out --minutes 5 --mystery marker --groups 2" | 0
-  dealt_again  | "copied.lab out --groups 5"                | 0
-  named_twin   | "copied.lab out --mystery copy --groups 2" | 1
-  joined_bands | "blend.lab out --groups 1"                 | 0
-  most_groups  | "rainbow.lab out --groups 26"              | 0
-  whole_class  | "rainbow.lab out"                          | 0
+// Each case's key is in golden/, under its name. One with no sheets has no fair mystery.
+table OwnersCase   | arguments: Str                                      | sheets: Int {
+  one_each         | "three.lab out --groups 3"                          | 3
+  named_first      | "three.lab out --minutes 5 --mystery marker --groups 2" | 2
+  dealt_again      | "copied.lab out --groups 5"                         | 5
+  named_twin       | "copied.lab out --mystery copy --groups 2"          | 0
+  joined_bands     | "blend.lab out --groups 1"                          | 1
+  most_groups      | "rainbow.lab out --groups 26"                       | 26
+  whole_class      | "rainbow.lab out"                                   | 1
+  capitals         | "capitals.lab out"                                  | 1
+  close_reds       | "close_reds.lab out --groups 1"                     | 1
+  parted_reds      | "parted_reds.lab out --groups 1"                    | 1
+  parted_hues      | "faint.lab out --groups 3"                          | 3
+  faint_band       | "faint.lab out --gray --groups 3"                   | 3
+  gray_sheet       | "four.lab out --gray"                               | 1
+  gray_class_set   | "four.lab out --groups 6 --gray"                    | 6
+  back_in_color    | "four.lab out"                                      | 1
+  gray_named       | "--gray two.lab out --minutes 5 --mystery fountain" | 1
+  gray_named_first | "two.lab out --gray --mystery Fountain --groups 3"  | 3
+  gray_twins       | "only_twins.lab out --gray"                         | 0
+  passed_over_pale | "highlighter.lab out --gray --groups 2"             | 2
+  passed_over_pair | "black-pens.txt out --minutes 1 --groups 5 --gray"  | 5
+  passed_over_all  | "parted_by_alcohol.lab out --gray"                  | 0
 }
 
-test "the owner's class sets print the keys that she gave" with scenarios {
-  sample = each(ClassSet.all)
+fn expect_case(sample: OwnersCase) {
+  outcome = run_command(sample.arguments)
+  expect outcome.stdout == text_of("{sample.name}.txt") and saved_key() == outcome.stdout
+  if sample.sheets == 0 {
+    expect outcome.exit_code == 1 and outcome.stderr.contains("mystery")
+  } else {
+    expect outcome.exit_code == 0 and outcome.stderr == ""
+  }
+
+  expect saved_sheets().size == sample.sheets
+  for sheet in saved_sheets() {
+    expect is_all_gray(sheet) == sample.arguments.contains("--gray")
+  }
+
+  expect_no_wrong_key()
+}
+
+test "each of the owner's cases prints the key that she gave, and saves its sheets" with scenarios {
+  sample = each(OwnersCase.all)
+  with_labs(() => expect_case(sample))
+}
+
+test "in one folder, gray and colored runs each leave just their own sheets" with scenarios {
+  samples: List<OwnersCase> = [
+    :gray_sheet,
+    :gray_class_set,
+    :back_in_color,
+    :gray_named,
+    :gray_named_first,
+    :gray_twins,
+  ]
   with_labs(() => {
-    outcome = run_command(sample.arguments)
-    expect read_file("{sample.name}.txt") == outcome.stdout
-      and outcome.exit_code == sample.exit_code
-    expect_no_wrong_key()
+    for sample in samples { expect_case(sample) }
   })
 }
 
@@ -406,36 +447,9 @@ test "with no fair mystery, groups get no worksheets and change nothing" with sc
   })
 }
 
-table GrayCase     | arguments: Str                                      | exit_code: Int | sheets: Int {
-  gray_sheet       | "four.lab out --gray"                               | 0              | 1
-  gray_class_set   | "four.lab out --groups 6 --gray"                    | 0              | 6
-  back_in_color    | "four.lab out"                                      | 0              | 1
-  gray_named       | "--gray two.lab out --minutes 5 --mystery fountain" | 0              | 1
-  gray_named_first | "two.lab out --gray --mystery Fountain --groups 3"  | 0              | 3
-  gray_twins       | "only_twins.lab out --gray"                         | 1              | 0
-}
-
 fn saved_sheets() -> List<Text> {
   names: List<Text> = [""] + letters.char_list().map(letter => "-{letter}")
   names.filter_map(name => read_file("out/worksheet{name}.svg"))
-}
-
-test "the owner's gray cases print the keys that she gave, and leave their sheets" with scenarios {
-  with_labs(() => {
-    for sample in GrayCase.all {
-      outcome = run_command(sample.arguments)
-      expect read_file("{sample.name}.txt") == outcome.stdout and saved_key() == outcome.stdout
-      expect outcome.exit_code == sample.exit_code
-      expect outcome.stderr.contains("mystery") == (sample.exit_code == 1)
-      expect saved_sheets().size == sample.sheets
-      expect_no_wrong_key()
-      for sheet in saved_sheets() {
-        is_gray =
-          paints_on(sheet).all(paint => paint.red == paint.green and paint.green == paint.blue)
-        expect is_gray == sample.arguments.contains("--gray")
-      }
-    }
-  })
 }
 
 test "a mystery that's only fair in color is refused in gray, and she's told why" with scenarios {
@@ -484,27 +498,6 @@ test "--gray takes no value" with scenarios {
   value = each("=true", " yes")
   with_labs(() => {
     expect run_command("pair.lab out --gray{value}").exit_code == 2
-  })
-}
-
-table MarkingCase  | arguments: Str                                     | exit_code: Int {
-  close_reds       | "close_reds.lab out --groups 1"                    | 0
-  parted_reds      | "parted_reds.lab out --groups 1"                   | 0
-  parted_hues      | "faint.lab out --groups 3"                         | 0
-  faint_band       | "faint.lab out --gray --groups 3"                  | 0
-  passed_over_pale | "highlighter.lab out --gray --groups 2"            | 0
-  passed_over_pair | "black-pens.txt out --minutes 1 --groups 5 --gray" | 0
-  passed_over_all  | "parted_by_alcohol.lab out --gray"                 | 1
-  capitals         | "capitals.lab out"                                 | 0
-}
-
-test "the owner's marking cases print the keys that she gave" with scenarios {
-  sample = each(MarkingCase.all)
-  with_labs(() => {
-    outcome = run_command(sample.arguments)
-    expect read_file("{sample.name}.txt") == outcome.stdout
-    expect outcome.exit_code == sample.exit_code
-    expect_no_wrong_key()
   })
 }
 

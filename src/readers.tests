@@ -65,6 +65,10 @@ pub fn paints_on(svg: Str) -> List<Rgb> {
     .map(paint => rgb_of(paint.replace("white", "#ffffff")))
 }
 
+pub fn is_all_gray(svg: Str) -> Bool {
+  paints_on(svg).all(paint => paint.red == paint.green and paint.green == paint.blue)
+}
+
 // These were read from Liberation Sans, which has Arial's widths. They're in 2048ths of an em, and
 // run from the space to the tilde.
 const advances = [

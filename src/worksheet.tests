@@ -1,6 +1,8 @@
 import ./helpers { lab_of, look_of }
 import ./puzzle { deal }
-import ./readers { blanks_on, liquid_name_right, page_length, paints_on, strips_on, words_on }
+import ./readers {
+  blanks_on, is_all_gray, liquid_name_right, page_length, paints_on, strips_on, words_on,
+}
 
 const recipes: List<Str> = [
   "1 part magenta",
@@ -181,7 +183,7 @@ test "a gray worksheet differs only in its colors, which are all gray, and in tw
   pens = lab_of(recipes).pens
   colored = svg(pens, deal(looks, 3, 1, :color)[0], "Water", 150, owner, rows)
   gray = svg(pens, deal(looks, 3, 1, :gray)[0], "Water", 150, owner, rows)
-  expect paints_on(gray).all(paint => paint.red == paint.green and paint.green == paint.blue)
+  expect is_all_gray(gray)
   expect paints_on(gray) == paints_on(colored).map(paint => paint.printed_in(:gray))
 
   reworded = colored.replace(">Color<", ">Shade<").replace("Which color", "Which band")
