@@ -57,9 +57,9 @@ test "--gray takes no value" with scenarios {
 
 table BadInput | arguments: Str                 | message: Str {
   missing_file | "lost.lab out"                 | "lost.lab: no such file or folder"
-  wrong_line   | "wrong.lab out"                | `wrong.lab:7: there's no dye named "teal"`
+  wrong_line   | "wrong.lab out"                | `wrong.lab:6: there's no dye named "teal"`
   empty_file   | "empty.lab out"                | "empty.lab: list at least one liquid"
-  unknown_pen  | "trio.lab out --mystery quill" | `there's no pen named "quill"`
+  unknown_pen  | "pair.lab out --mystery quill" | `there's no pen named "quill"`
 }
 
 test "bad input is refused with its reason" with scenarios {

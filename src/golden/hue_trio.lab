@@ -1,5 +1,5 @@
 # The first two pens are far apart in color, and much the same in gray.
-liquid Water: 1 minute
+liquid Water: 10 minutes
 dye Rose: #f03c8c, 50% in water
 dye Green: #20a868, 50% in water
 dye Soot: #383838, 100% in water

@@ -1,5 +1,5 @@
 # Either pen can be the mystery.
-liquid Water: 1 minute
+liquid Water: 2 minutes
 dye Rose: #f03c8c, 50% in water
 dye Soot: #383838, 100% in water
 pen Red: 1 part rose

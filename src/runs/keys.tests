@@ -31,28 +31,33 @@ test "the report gives the trial, each pen's bands, and the mystery" with scenar
 }
 
 // Each case's key is in golden/, under its name. One with no sheets has no fair mystery.
-table OwnersCase   | arguments: Str                                      | sheets: Int {
-  one_each         | "three.lab out --groups 3"                          | 3
-  named_first      | "three.lab out --minutes 5 --mystery marker --groups 2" | 2
-  dealt_again      | "copied.lab out --groups 5"                         | 5
-  named_twin       | "copied.lab out --mystery copy --groups 2"          | 0
-  joined_bands     | "blend.lab out --groups 1"                          | 1
-  most_groups      | "rainbow.lab out --groups 26"                       | 26
-  whole_class      | "rainbow.lab out"                                   | 1
-  capitals         | "capitals.lab out"                                  | 1
-  close_reds       | "close_reds.lab out --groups 1"                     | 1
-  parted_reds      | "parted_reds.lab out --groups 1"                    | 1
-  parted_hues      | "faint.lab out --groups 3"                          | 3
-  faint_band       | "faint.lab out --gray --groups 3"                   | 3
-  gray_sheet       | "four.lab out --gray"                               | 1
-  gray_class_set   | "four.lab out --groups 6 --gray"                    | 6
-  back_in_color    | "four.lab out"                                      | 1
-  gray_named       | "--gray two.lab out --minutes 5 --mystery fountain" | 1
-  gray_named_first | "two.lab out --gray --mystery Fountain --groups 3"  | 3
-  gray_twins       | "only_twins.lab out --gray"                         | 0
-  passed_over_pale | "highlighter.lab out --gray --groups 2"             | 2
-  passed_over_pair | "black-pens.txt out --minutes 1 --groups 5 --gray"  | 5
-  passed_over_all  | "parted_by_alcohol.lab out --gray"                  | 0
+table OwnersCase    | arguments: Str                                      | sheets: Int {
+  one_each          | "three.lab out --groups 3"                          | 3
+  named_first       | "three.lab out --minutes 5 --mystery marker --groups 2" | 2
+  dealt_again       | "copied.lab out --groups 5"                         | 5
+  named_twin        | "copied.lab out --mystery copy --groups 2"          | 0
+  joined_bands      | "blend.lab out --groups 1"                          | 1
+  most_groups       | "rainbow.lab out --groups 26"                       | 26
+  whole_class       | "rainbow.lab out"                                   | 1
+  capitals          | "capitals.lab out"                                  | 1
+  tied_liquids      | "tied.lab out"                                      | 1
+  untidy_file       | "untidy.lab out --mystery 'FELT  tip'"              | 1
+  white_dye         | "invisible.lab out --groups 2"                      | 2
+  close_reds        | "close_reds.lab out --groups 1"                     | 1
+  parted_reds       | "parted_reds.lab out --groups 1"                    | 1
+  parted_hues       | "faint.lab out --groups 3"                          | 3
+  faint_band        | "faint.lab out --gray --groups 3"                   | 3
+  faint_lowest      | "lime.lab out --gray --groups 1"                    | 1
+  gray_sheet        | "four.lab out --gray"                               | 1
+  gray_class_set    | "four.lab out --groups 6 --gray"                    | 6
+  back_in_color     | "four.lab out"                                      | 1
+  gray_named        | "--gray two.lab out --minutes 5 --mystery fountain" | 1
+  gray_named_first  | "two.lab out --gray --mystery Fountain --groups 3"  | 3
+  gray_twins        | "only_twins.lab out --gray"                         | 0
+  passed_over_pale  | "highlighter.lab out --gray --groups 2"             | 2
+  passed_over_pair  | "black-pens.txt out --minutes 1 --groups 5 --gray"  | 5
+  passed_over_named | "hue_trio.lab out --gray --mystery red"             | 0
+  passed_over_all   | "parted_by_alcohol.lab out --gray"                  | 0
 }
 
 fn expect_case(sample: OwnersCase) {
