@@ -2,11 +2,11 @@
 import cli
 import io
 import system
+import ./fairness { closest_rival }
 import ./frame
 import ./group { Group, GroupCount, max_groups }
 import ./lab { Lab, Minutes }
 import ./look { Palette }
-import ./puzzle { closest_rival }
 import ./rehearsal { Rehearsal, rehearse }
 import ./replay { are_looks_of, are_strips_of }
 import ./report

@@ -1,3 +1,4 @@
+import ./fairness { Rival }
 import ./helpers { look_of }
 
 // Inks with the same appearance look the same on paper.

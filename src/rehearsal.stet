@@ -1,8 +1,9 @@
 // The whole experiment: every trial, the clearest one's strips, and the mysteries.
+import ./fairness { as_printed, is_fair, is_fair_in }
 import ./group { GroupCount }
 import ./lab { Lab, Minutes }
 import ./look { Look, Palette }
-import ./puzzle { Puzzle, is_fair, is_fair_in }
+import ./puzzle { Puzzle }
 import ./replay { are_looks_of, are_strips_of }
 import ./strip { Seconds, Strip }
 import ./trial { Trial }
@@ -26,7 +27,7 @@ pub type Rehearsal {
   claim are_strips_of(@strips, @lab, @best.liquid, @best.stop)
   claim are_looks_of(@looks, @lab, @best.liquid, @best.stop)
   claim every made in @puzzles {
-    made.palette == @palette and made.looks == puzzle.as_printed(@looks, @palette)
+    made.palette == @palette and made.looks == as_printed(@looks, @palette)
   }
   // Every mystery is fair at the bench, in color, however its worksheet is printed.
   claim every made in @puzzles { is_fair(@looks, made.mystery) }

@@ -1,8 +1,8 @@
 // The teacher's report, which is also the answer key.
 import unicode
 import ./compare
+import ./fairness { Rival }
 import ./group { Group }
-import ./puzzle { Rival }
 import ./rehearsal { Rehearsal }
 import ./seen
 import ./strip { Seconds, Strip }
@@ -66,8 +66,8 @@ fn passed_over(rehearsal: Rehearsal) -> Text {
   grays = rehearsal.looks.map(look => look.printed_in(:gray))
   var lines = ""
   for pen, listed in rehearsal.lab.pens {
-    rival = puzzle.closest_rival(grays, pen)
-    if not rival.is_told_apart() and puzzle.closest_rival(rehearsal.looks, pen).is_told_apart() {
+    rival = fairness.closest_rival(grays, pen)
+    if not rival.is_told_apart() and fairness.closest_rival(rehearsal.looks, pen).is_told_apart() {
       other = rival_name(rehearsal, rival)
       lines.add("In gray, {listed.name} can't be told from {other}, so it can't be a mystery.\n")
     }
@@ -83,7 +83,7 @@ fn rival_name(rehearsal: Rehearsal, rival: Rival) -> Text {
 fn edge_mm(strip: Strip) -> F64 { F64(strip.edge - ink_line) / F64(cells_per_mm) }
 
 fn verdict(rehearsal: Rehearsal, pen: Size) -> Text {
-  rival = puzzle.closest_rival(rehearsal.looks, pen)
+  rival = fairness.closest_rival(rehearsal.looks, pen)
   relation = if rival.is_told_apart() { "is most like" } else { "can't be told from" }
   other = rival_name(rehearsal, rival)
   points = rival.points.with_noun("point", "points")

@@ -1,8 +1,8 @@
 // Tries every liquid and stopping time, and picks the clearest.
 import ./compare { difference, points_needed }
+import ./fairness { is_fair }
 import ./lab { Lab, Minutes }
 import ./look { Look }
-import ./puzzle { is_fair }
 import ./replay { are_looks_of, are_strips_of }
 import ./strip { Seconds, Strip }
 
@@ -106,7 +106,7 @@ spec fn pair_points(looks: [Look], pens: Int) -> [Int] {
   pair_points(looks, pens - 1) + looks[..pens - 1].map(other => difference(looks[pens - 1], other))
 }
 
-// The pens that count are those that the puzzle's own rule allows as the mystery.
+// The pens that count are those that would be a fair mystery in color.
 pub spec fn is_score_of(score: Score, looks: [Look]) -> Bool {
   points = pair_points(looks, looks.size)
   told_apart = points.filter(pair => pair >= points_needed)
