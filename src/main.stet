@@ -2,7 +2,6 @@
 import cli
 import io
 import system
-import ./fairness { closest_rival }
 import ./frame
 import ./group { Group, GroupCount, max_groups }
 import ./lab { Lab, Minutes }
@@ -184,14 +183,14 @@ fn save_frames(rehearsal: Rehearsal, folder: Path, lab_file: cli.File) {
 // Only blames the gray if there would have been a mystery in color.
 fn why_no_mystery(rehearsal: Rehearsal, wanted: Size?) -> Text {
   if wanted is some(pen) {
-    setting = if closest_rival(rehearsal.looks, pen).is_told_apart() {
+    setting = if rehearsal.verdicts[pen].fairness is :only_in_color(_) {
       "gray"
     } else {
       "the clearest trial"
     }
 
     "{rehearsal.lab.pens[pen].name} can't be told apart in {setting}, so it can't be the mystery"
-  } else if rehearsal.best.score.distinct_pens > 0 {
+  } else if rehearsal.verdicts.any(verdict => verdict.fairness is :only_in_color(_)) {
     "no pen can be told from all the others in gray, so there's no mystery"
   } else {
     "no pen can be told from all the others, so there's no mystery"

@@ -1,6 +1,6 @@
 // Deals the fair pens to the worksheets, as their mysteries.
 import ./compare { looks_alike }
-import ./fairness { as_printed, closest_rival, is_fair, is_fair_in }
+import ./fairness { Judgment, as_printed, closest_rival, is_fair, is_fair_in }
 import ./look { Look, Palette }
 
 // A strip for each pen as it's printed, one of which is the mystery. A worksheet can only be made
@@ -33,42 +33,46 @@ pub spec fn is_harder(looks: [Look], a: Size, b: Size) -> Bool {
 }
 
 // Returns the pens that can be identified, starting with the one that's hardest at the bench.
-fn fair_pens(looks: [Look], palette: Palette) -> List<Size> {
-  claim every pen: Size { result.has(pen) == is_fair_in(looks, palette, pen) }
-  claim every later in 0..result.size {
-    every earlier in 0..later { is_harder(looks, result[earlier], result[later]) }
+fn fair_pens(judged: Judgment) -> List<Size> {
+  claim every pen: Size {
+    result.has(pen) == is_fair_in(judged.looks, judged.palette, pen)
   }
 
-  rivals = List.filled_by(looks.size, pen => closest_rival(looks, pen))
-  printed = looks.map(look => look.printed_in(palette))
+  claim every later in 0..result.size {
+    every earlier in 0..later { is_harder(judged.looks, result[earlier], result[later]) }
+  }
+
   List
-    .filled_by(looks.size, pen => Size(pen))
-    .filter(pen => rivals[pen].is_told_apart())
-    .filter(pen => palette is :color or closest_rival(printed, pen).is_told_apart())
-    .sorted_by(pen => rivals[pen].points)
+    .filled_by(judged.verdicts.size, pen => Size(pen))
+    .filter(pen => judged.verdicts[pen].fairness is :fair)
+    .sorted_by(pen => judged.verdicts[pen].rival.points)
 }
 
 // Returns the pens in the order that they're dealt, or no pens if the wanted one isn't fair.
-fn line_up(looks: [Look], palette: Palette, wanted: Size?) -> List<Size> {
-  claim every pen in result { is_fair_in(looks, palette, pen) }
+fn line_up(judged: Judgment, wanted: Size?) -> List<Size> {
+  claim every pen in result { is_fair_in(judged.looks, judged.palette, pen) }
   claim if wanted is some(pen) {
-    if result.size > 0 { result[0] == pen } else { not is_fair_in(looks, palette, pen) }
+    if result.size > 0 {
+      result[0] == pen
+    } else {
+      not is_fair_in(judged.looks, judged.palette, pen)
+    }
   }
 
   claim if wanted is none or result.size > 0 {
-    every pen in 0..looks.size {
-      if is_fair_in(looks, palette, pen) { result.has(pen) }
+    every pen in 0..judged.looks.size {
+      if is_fair_in(judged.looks, judged.palette, pen) { result.has(pen) }
     }
   }
 
   claim every later in 0..result.size {
     every earlier in 0..later {
       result[earlier] != result[later]
-        and (wanted == result[earlier] or is_harder(looks, result[earlier], result[later]))
+        and (wanted == result[earlier] or is_harder(judged.looks, result[earlier], result[later]))
     }
   }
 
-  fair = fair_pens(looks, palette)
+  fair = fair_pens(judged)
   first = wanted else return fair
   if not fair.has(first) { return [] }
 
@@ -76,30 +80,34 @@ fn line_up(looks: [Look], palette: Palette, wanted: Size?) -> List<Size> {
 }
 
 // Returns a puzzle for each worksheet, or no puzzles if there's no fair mystery.
-pub fn deal(looks: [Look], wanted: Size?, sheets: Size, palette: Palette = :color) -> List<Puzzle> {
+pub fn deal(judged: Judgment, wanted: Size?, sheets: Size) -> List<Puzzle> {
   require sheets > 0
   claim result.size == 0 or result.size == sheets
   claim every made in result {
-    made.palette == palette and made.looks == as_printed(looks, palette)
+    made.palette == judged.palette and made.looks == as_printed(judged.looks, judged.palette)
   }
 
-  claim every made in result { is_fair_in(looks, palette, made.mystery) }
+  claim every made in result { is_fair_in(judged.looks, judged.palette, made.mystery) }
   claim if wanted is some(pen) {
-    if result.size > 0 { result[0].mystery == pen } else { not is_fair_in(looks, palette, pen) }
+    if result.size > 0 {
+      result[0].mystery == pen
+    } else {
+      not is_fair_in(judged.looks, judged.palette, pen)
+    }
   } else {
-    result.size > 0 or every pen in 0..looks.size { not is_fair_in(looks, palette, pen) }
+    result.size > 0
+      or every pen in 0..judged.looks.size { not is_fair_in(judged.looks, judged.palette, pen) }
   }
 
-  claim deals_hardest_first(result, looks, palette, wanted)
-  claim shares_only_when_all_are_used(result, looks, palette)
+  claim deals_hardest_first(result, judged.looks, judged.palette, wanted)
+  claim shares_only_when_all_are_used(result, judged.looks, judged.palette)
 
-  line = line_up(looks, palette, wanted)
+  line = line_up(judged, wanted)
   if line.is_empty() { return [] }
 
-  printed = looks.map(look => look.printed_in(palette))
   puzzles = List.filled_by(sheets, sheet => Puzzle {
-    palette,
-    looks: printed,
+    palette: judged.palette,
+    looks: judged.printed,
     mystery: line[sheet % line.size],
   })
 

@@ -1,4 +1,4 @@
-import ./fairness { Rival }
+import ./fairness { Rival, judge }
 import ./helpers { look_of }
 
 // Inks with the same appearance look the same on paper.
@@ -14,7 +14,7 @@ table Ink   | recipe: Str                       | appearance: Str {
 fn looks_of(inks: [Ink]) -> List<Look> { inks.map(ink => look_of(ink.recipe, 120)) }
 
 fn dealt(looks: [Look], wanted: Size?, sheets: Size) -> List<Size> {
-  deal(looks, wanted, sheets).map(made => made.mystery)
+  deal(judge(looks, :color), wanted, sheets).map(made => made.mystery)
 }
 
 test "a pen can be the mystery just when it shows, and no other looks like it" {
@@ -54,7 +54,7 @@ expect closest_rival(looks_of([:invisible, :green]), 0) == Rival { pen: none, po
 
 fn dealt_in(palette: Palette, recipes: [Str], wanted: Size?, sheets: Size) -> List<Size> {
   looks = recipes.map(recipe => look_of(recipe))
-  deal(looks, wanted, sheets, palette).map(made => made.mystery)
+  deal(judge(looks, palette), wanted, sheets).map(made => made.mystery)
 }
 
 test "pens that differ only in hue, or that vanish in gray, are never a gray mystery" {

@@ -1,5 +1,5 @@
 // The whole experiment: every trial, the clearest one's strips, and the mysteries.
-import ./fairness { as_printed, is_fair, is_fair_in }
+import ./fairness { Verdict, as_printed, is_fair, is_fair_in }
 import ./group { GroupCount }
 import ./lab { Lab, Minutes }
 import ./look { Look, Palette }
@@ -16,8 +16,9 @@ pub type Rehearsal {
   pub readonly strips: List<Strip>,  // One for each pen, at the best trial's stop.
   pub readonly looks: List<Look>,    // These are in color, as at the bench.
   pub readonly palette: Palette,
-  pub readonly groups: GroupCount?,    // This is none if the whole class has one worksheet.
-  pub readonly puzzles: List<Puzzle>,  // One for each worksheet.
+  pub readonly verdicts: List<Verdict>,  // One for each pen.
+  pub readonly groups: GroupCount?,      // This is none if the whole class has one worksheet.
+  pub readonly puzzles: List<Puzzle>,    // One for each worksheet.
 }
   claim trial.are_all_trials(@trials, @lab, @time_limit)
   claim every tried in @trials { trial.has_own_score(tried, @lab) }
@@ -29,6 +30,9 @@ pub type Rehearsal {
   claim every made in @puzzles {
     made.palette == @palette and made.looks == as_printed(@looks, @palette)
   }
+  // The verdicts that the key and the messages give are true, and agree with the dealing.
+  claim fairness.are_verdicts_on(@verdicts, @looks, @palette)
+  claim every made in @puzzles { @verdicts[made.mystery].fairness is :fair }
   // Every mystery is fair at the bench, in color, however its worksheet is printed.
   claim every made in @puzzles { is_fair(@looks, made.mystery) }
   // No other pen is filled with a mystery's ink.
@@ -92,7 +96,9 @@ pub fn rehearse(
   best = trial.clearest(trials)
   var strips = trial.start(lab, best.liquid)
   looks = trial.looks_at(edit strips, best.stop)
-  puzzles = puzzle.deal(looks, wanted, groups else 1, palette)
+  judged = fairness.judge(looks, palette)
+  verdicts = judged.verdicts
+  puzzles = puzzle.deal(judged, wanted, groups else 1)
   proof trial.counts_fair_pens(best, lab, looks)
   prove every tried in trials {
     every others: List<Look> {
@@ -118,7 +124,7 @@ pub fn rehearse(
     }
   }
 
-  Rehearsal { lab, time_limit, trials, best, strips, looks, palette, groups, puzzles }
+  Rehearsal { lab, time_limit, trials, best, strips, looks, palette, verdicts, groups, puzzles }
 }
 
 pub fn Rehearsal.liquid_name(self) -> Str { @lab.liquids[@best.liquid].name }

@@ -43,7 +43,8 @@ test "there's a mystery whenever any trial allows one, and it has no twin" (pens
   for (liquid, stop) in [(0, 30), (0, 60), (1, 30), (1, 60), (1, 90), (1, 120)] {
     var strips = trial.start(rehearsal.lab, liquid)
     looks = trial.looks_at(edit strips, stop)
-    most_fair = max(most_fair, [0, 1, 2].count(pen => puzzle.deal(looks, pen, 1).size == 1))
+    judged = fairness.judge(looks, :color)
+    most_fair = max(most_fair, [0, 1, 2].count(pen => puzzle.deal(judged, pen, 1).size == 1))
     if (liquid, stop) == (rehearsal.best.liquid, rehearsal.best.stop) {
       expect looks == rehearsal.looks
     }

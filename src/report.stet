@@ -15,7 +15,7 @@ pub fn clock(seconds: Seconds) -> Text { "{seconds / 60}:{(seconds % 60).zero_pa
 pub fn text(rehearsal: Rehearsal) -> Text {
   var sections: List<Text> = [liquids(rehearsal), advice(rehearsal) + passed_over(rehearsal)]
   for pen in 0..rehearsal.lab.pens.size {
-    sections.push(verdict(rehearsal, pen) + bands(rehearsal.strips[pen]))
+    sections.push(pen_heading(rehearsal, pen) + bands(rehearsal.strips[pen]))
   }
 
   if rehearsal.groups is not none {
@@ -61,13 +61,9 @@ fn advice(rehearsal: Rehearsal) -> Text {
 
 // Writes a line for each pen that's fair in color, but not on the gray sheets.
 fn passed_over(rehearsal: Rehearsal) -> Text {
-  if rehearsal.palette is :color { return "" }
-
-  grays = rehearsal.looks.map(look => look.printed_in(:gray))
   var lines = ""
   for pen, listed in rehearsal.lab.pens {
-    rival = fairness.closest_rival(grays, pen)
-    if not rival.is_told_apart() and fairness.closest_rival(rehearsal.looks, pen).is_told_apart() {
+    if rehearsal.verdicts[pen].fairness is :only_in_color(rival) {
       other = rival_name(rehearsal, rival)
       lines.add("In gray, {listed.name} can't be told from {other}, so it can't be a mystery.\n")
     }
@@ -82,8 +78,8 @@ fn rival_name(rehearsal: Rehearsal, rival: Rival) -> Text {
 
 fn edge_mm(strip: Strip) -> F64 { F64(strip.edge - ink_line) / F64(cells_per_mm) }
 
-fn verdict(rehearsal: Rehearsal, pen: Size) -> Text {
-  rival = fairness.closest_rival(rehearsal.looks, pen)
+fn pen_heading(rehearsal: Rehearsal, pen: Size) -> Text {
+  rival = rehearsal.verdicts[pen].rival
   relation = if rival.is_told_apart() { "is most like" } else { "can't be told from" }
   other = rival_name(rehearsal, rival)
   points = rival.points.with_noun("point", "points")

@@ -1,3 +1,4 @@
+import ./fairness { judge }
 import ./helpers { lab_of, look_of }
 import ./puzzle { deal }
 import ./readers {
@@ -16,7 +17,7 @@ const recipes: List<Str> = [
 
 fn sheet(pens: Size, mystery: Size, name: Str = "Biro", palette: Palette = :color) -> Text {
   looks = recipes[..pens].map(recipe => look_of(recipe, 150))
-  [puzzle] = deal(looks, mystery, 1, palette) else panic("these pens can be told apart")
+  [puzzle] = deal(judge(looks, palette), mystery, 1) else panic("these pens can be told apart")
   svg(lab_of(recipes[..pens]).pens.map(pen => Pen { ..pen, name }), puzzle, name, 150)
 }
 
@@ -32,7 +33,7 @@ test "only the mystery strip's own colors depend on the answer" {
 test "in every row, each strip has its own pen's number, name and colors" {
   mystery = each(0, 3, 6)
   looks = recipes.map(recipe => look_of(recipe, 150))
-  [puzzle] = deal(looks, mystery, 1) else panic("these pens can be told apart")
+  [puzzle] = deal(judge(looks, :color), mystery, 1) else panic("these pens can be told apart")
   strips = strips_on(svg(lab_of(recipes).pens, puzzle, "Water", 150))
   expect strips.map(strip => strip.mark) == ["?", "1", "2", "3", "4", "5", "6", "?", "7"]
   for strip in strips {
@@ -78,7 +79,14 @@ test "no strip covers another or runs off the page, and each row's ruler starts 
 
 fn group_sheet(pens: Size, owner: Group, band_rows: Size) -> Text {
   looks = recipes[..pens].map(recipe => look_of(recipe, 150))
-  svg(lab_of(recipes[..pens]).pens, deal(looks, 0, 1)[0], "Water", 150, owner, band_rows)
+  svg(
+    lab_of(recipes[..pens]).pens,
+    deal(judge(looks, :color), 0, 1)[0],
+    "Water",
+    150,
+    owner,
+    band_rows,
+  )
 }
 
 test "the heading names the group, if there is one" {
@@ -105,7 +113,7 @@ test "every kind of worksheet says which ruler to use among its questions, in no
   (pens, length) = each((2, 297.0), (7, 439.0))
   (owner, rows, overflow): (Group?, Size, F64) = each((none, 4, 0.0), (0, 6, 0.0), (25, 7, 7.0))
   looks = recipes[..pens].map(recipe => look_of(recipe, 150))
-  made = deal(looks, none, 1, each(Palette.all))[0]
+  made = deal(judge(looks, each(Palette.all)), none, 1)[0]
   page = svg(lab_of(recipes[..pens]).pens, made, "Water", 150, owner, rows)
   last_part = page.split_text(`<g transform=`).last() else panic("there are no questions")
   expect words_on(last_part).contains(" Measure with the printed ruler. ")
@@ -131,7 +139,7 @@ expect lines_of("Чёрный маркер 万年筆万年筆万年筆") == ["Ч
 fn expect_room_for(name: Str) {
   looks = recipes[..6].map(recipe => look_of(recipe, 150))
   pens = lab_of(recipes[..6]).pens.map(pen => Pen { ..pen, name })
-  page = svg(pens, deal(looks, 0, 1)[0], name, 86_400)
+  page = svg(pens, deal(judge(looks, :color), 0, 1)[0], name, 86_400)
   var taken_to = 0.0
   for strip in strips_on(page) {
     expect strip.name_left >= taken_to + 1.0
@@ -181,8 +189,8 @@ test "a gray worksheet differs only in its colors, which are all gray, and in tw
   (owner, rows): (Group?, Size) = each((none, 4), (1, 7))
   looks = recipes.map(recipe => look_of(recipe, 150))
   pens = lab_of(recipes).pens
-  colored = svg(pens, deal(looks, 3, 1, :color)[0], "Water", 150, owner, rows)
-  gray = svg(pens, deal(looks, 3, 1, :gray)[0], "Water", 150, owner, rows)
+  colored = svg(pens, deal(judge(looks, :color), 3, 1)[0], "Water", 150, owner, rows)
+  gray = svg(pens, deal(judge(looks, :gray), 3, 1)[0], "Water", 150, owner, rows)
   expect is_all_gray(gray)
   expect paints_on(gray) == paints_on(colored).map(paint => paint.printed_in(:gray))
 
