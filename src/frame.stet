@@ -53,7 +53,7 @@ pub fn draw(pens: [Pen], looks: [Look], liquid_name: Str, now: Seconds, stop: Se
     middle = lane_left(at) + lane_width / 2
     draw_strip(edit picture, middle - paper_width / 2, looks[at])
     picture.write_centered(middle, paper_top + 2 * mm, "{at + 1}", pencil)
-    for row, line in label(pen.name) {
+    for row, line in name_lines(pen.name) {
       picture.write_centered(middle, dish_bottom + 12 + row * line_height, line, chalk)
     }
   }
@@ -136,7 +136,7 @@ fn filtered(light: F64, ink: u8, strength: F64) -> u8 {
 }
 
 // Fits a pen's name into two lines under its strip.
-fn label(name: Str) -> List<Text> {
+fn name_lines(name: Str) -> List<Text> {
   room = lane_width / letter_width - 1
   var lines = wrapping.at_spaces(lettering(name), F64(room), word => F64(word.char_count()))
   if lines.size > 2 { lines = [lines[0], lines[1..].join(" ")] }

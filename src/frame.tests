@@ -122,9 +122,9 @@ test "any names fit in a frame" (name: Text, liquid_name: Text) {
 }
 
 test "a long name is wrapped, and then cut short" {
-  expect label("Felt tip") == ["FELT TIP"]
-  expect label("Mr Okafor's best fountain pen") == ["MR", "OKAFOR'S …"]
-  expect label("Tintenschreiber") == ["TINTENSCH…"]
+  expect name_lines("Felt tip") == ["FELT TIP"]
+  expect name_lines("Mr Okafor's best fountain pen") == ["MR", "OKAFOR'S …"]
+  expect name_lines("Tintenschreiber") == ["TINTENSCH…"]
   expect frame_of([Look.blank()], "W".repeat(500), "W".repeat(500)).width == min_width
 }
 

@@ -1,6 +1,6 @@
 // What a strip looks like. The comparison and every picture take their colors from here.
 import colors { Color }
-import ./strip { Band, Strip, height }
+import ./strip { StripDye, Strip, height }
 
 // A cell with this much of one dye has exactly the color that the lab file gives it.
 const full_color_units = 20_000.0
@@ -74,14 +74,14 @@ pub type Look {
 pub fn Look.of(strip: Strip) -> Look {
   claim result.edge == strip.edge
 
-  cells = List.filled_by(height, cell => color_of(strip.bands, cell))
+  cells = List.filled_by(height, cell => color_of(strip.dyes, cell))
   Look { edge: strip.edge, shades: cells.map(color => shade_of(color)), cells }
 }
 
 // Returns how a strip would look with just this dye on it, lying where it does.
-pub fn Look.alone(dye: Band) -> Look {
-  bands = [dye]
-  cells = List.filled_by(height, cell => color_of(bands, cell))
+pub fn Look.alone(dye: StripDye) -> Look {
+  dyes = [dye]
+  cells = List.filled_by(height, cell => color_of(dyes, cell))
   Look { edge: dye.trace.edge(), shades: cells.map(color => shade_of(color)), cells }
 }
 
@@ -101,23 +101,23 @@ pub fn Look.printed_in(self, palette: Palette) -> Look {
   Look { edge: @edge, shades: cells.map(color => shade_of(color)), cells }
 }
 
-fn color_of(bands: [Band], cell: Size) -> Rgb {
-  if bands.all(band => band.trace.units_in(cell) == 0) { return white }
+fn color_of(dyes: [StripDye], cell: Size) -> Rgb {
+  if dyes.all(dye => dye.trace.units_in(cell) == 0) { return white }
 
   Rgb {
-    red: brightness(bands, cell, color => color.red()),
-    green: brightness(bands, cell, color => color.green()),
-    blue: brightness(bands, cell, color => color.blue()),
+    red: brightness(dyes, cell, color => color.red()),
+    green: brightness(dyes, cell, color => color.green()),
+    blue: brightness(dyes, cell, color => color.blue()),
   }
 }
 
 // Each dye lets through a share of the light that the others leave (the Beer-Lambert law), which is
 // why a thick mixture looks black.
-fn brightness(bands: [Band], cell: Size, channel: fn(Color) -> u8) -> u8 {
+fn brightness(dyes: [StripDye], cell: Size, channel: fn(Color) -> u8) -> u8 {
   var light = 1.0
-  for band in bands {
-    passed = light_of(channel(band.color))
-    light *= max(passed, least_light).pow(F64(band.trace.units_in(cell)) / full_color_units)
+  for dye in dyes {
+    passed = light_of(channel(dye.color))
+    light *= max(passed, least_light).pow(F64(dye.trace.units_in(cell)) / full_color_units)
   }
 
   level_of(light)

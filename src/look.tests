@@ -48,7 +48,7 @@ test "every dye in a pen adds to the color of each cell that it's in" {
   var climbing = Strip(helpers.lab_of([recipe, recipe]), 0, 0)
   climbing.run_until(each(0, 5, 60, 600))
   for cell, color in Look.of(climbing).cells {
-    dyes = climbing.bands.map(band => (band.color, band.trace.units_in(cell)))
+    dyes = climbing.dyes.map(dye => (dye.color, dye.trace.units_in(cell)))
     expect (F64(color.red) - light_through(dyes.map(dye => (dye.0.red(), dye.1)))).abs() < 0.51
     expect (F64(color.green) - light_through(dyes.map(dye => (dye.0.green(), dye.1)))).abs() < 0.51
     expect (F64(color.blue) - light_through(dyes.map(dye => (dye.0.blue(), dye.1)))).abs() < 0.51

@@ -15,7 +15,7 @@ pub fn clock(seconds: Seconds) -> Text { "{seconds / 60}:{(seconds % 60).zero_pa
 pub fn text(rehearsal: Rehearsal) -> Text {
   var sections: List<Text> = [liquids(rehearsal), advice(rehearsal) + passed_over(rehearsal)]
   for pen in 0..rehearsal.lab.pens.size {
-    sections.push(pen_heading(rehearsal, pen) + bands(rehearsal.strips[pen]))
+    sections.push(pen_heading(rehearsal, pen) + dye_table(rehearsal.strips[pen]))
   }
 
   if rehearsal.groups is not none {
@@ -87,12 +87,12 @@ fn pen_heading(rehearsal: Rehearsal, pen: Size) -> Text {
 }
 
 // Lists a strip's dyes from the top down.
-fn bands(strip: Strip) -> Text {
+fn dye_table(strip: Strip) -> Text {
   var rows = List<List<Text>>()
-  for band in strip.by_cling() {
-    noun = if band.trace.units == 1 { "unit" } else { "units" }
-    var row: List<Text> = [" ", band.dye, "{band.trace.units.with_commas()} {noun}"]
-    if band.trace.height_mm() is some(height) { row.append(measures(height, strip)) }
+  for dye in strip.by_cling() {
+    noun = if dye.trace.units == 1 { "unit" } else { "units" }
+    var row: List<Text> = [" ", dye.name, "{dye.trace.units.with_commas()} {noun}"]
+    if dye.trace.height_mm() is some(height) { row.append(measures(height, strip)) }
     rows.push(row)
   }
 

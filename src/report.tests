@@ -8,7 +8,7 @@ expect [0, 59, 450, 86_400].map(seconds => clock(seconds)) == ["0:00", "0:59", "
 
 test "a dye whose share rounds to one unit, or to none, is still listed" {
   recipe = "1 part green, 1 part cyan, 1000000 parts soot"
-  listed = bands(Strip(lab_of([recipe, recipe]), 0, 0))
+  listed = dye_table(Strip(lab_of([recipe, recipe]), 0, 0))
   expect listed.lines().map(line => line.words().list().first_items(3).join(" "))
     == ["Cyan 1 unit", "Green 0 units", "Soot 999,999 units"]
 }
@@ -192,7 +192,7 @@ test "the answers list each dye that shows anywhere, and allow for missing a fai
   rehearsed = rehearse_mixture(dyes, palette)
   if rehearsed.puzzles.is_empty() { return }
 
-  alone = rehearsed.strips[0].bands.map(dye => Look.alone(dye))
+  alone = rehearsed.strips[0].dyes.map(dye => Look.alone(dye))
   at_bench = alone.map(own => compare.difference(own, Look.blank()) > 0)
   on_sheet = alone.map(own => compare.difference(own.printed_in(palette), Look.blank()) > 0)
   showing = [0, 1, 2, 3].filter(dye => at_bench[dye] or on_sheet[dye])

@@ -2,7 +2,7 @@
 // together.
 import ./compare { difference }
 import ./look { Look, Palette, white }
-import ./strip { Band, Strip }
+import ./strip { StripDye, Strip }
 import ./trace { cells_per_mm, ink_line }
 
 // Dyes whose heights in the key differ by no more than this look like one band.
@@ -11,31 +11,32 @@ const joining_mm = 5
 // A gap has to be this many of the 255 levels of gray lighter than the ink on each side of it.
 const gap_levels = 5
 
-pub data SeenBand { dyes: List<Band> }
+// One dye, or several that are too close together to tell apart.
+pub data Band { dyes: List<StripDye> }
 
-pub fn SeenBand.name(self) -> Text { @dyes.map(band => band.dye).join(" + ") }
+pub fn Band.name(self) -> Text { @dyes.map(dye => dye.name).join(" + ") }
 
 // Returns the mean height of all the band's units. Drift can leave that a hair below the line.
-pub fn SeenBand.height_mm(self) -> F64 {
+pub fn Band.height_mm(self) -> F64 {
   units = @dyes.sum(dye => Int(dye.trace.units))
   max(@dyes.sum(dye => dye.trace.total_height_mm()) / F64(units), 0.0)
 }
 
 // Returns the bands that a student may see on a strip, from the top down.
-pub fn bands(strip: Strip, palette: Palette) -> List<SeenBand> {
+pub fn bands(strip: Strip, palette: Palette) -> List<Band> {
   // There's always a lowest band to name.
   claim result.size > 0
 
   // A dye that shows, at the bench or on the sheet, is neither left out nor repeated.
-  claim every dye in strip.bands {
+  claim every dye in strip.dyes {
     if shows(dye, :color) or shows(dye, palette) {
-      times_in(result, dye) == strip.bands.count(other => other == dye)
+      times_in(result, dye) == strip.dyes.count(other => other == dye)
     }
   }
 
   // Nobody is asked for a dye that shows in neither, unless that would leave none.
-  claim if strip.bands.any(dye => shows_anywhere(dye, palette)) {
-    every dye in strip.bands {
+  claim if strip.dyes.any(dye => shows_anywhere(dye, palette)) {
+    every dye in strip.dyes {
       if not shows_anywhere(dye, palette) { times_in(result, dye) == 0 }
     }
   }
@@ -44,33 +45,35 @@ pub fn bands(strip: Strip, palette: Palette) -> List<SeenBand> {
   join_close(kept_dyes(strip, palette)).sorted_by(band => -band.height_mm())
 }
 
-spec fn times_in(seen: [SeenBand], dye: Band) -> Int {
+spec fn times_in(seen: [Band], dye: StripDye) -> Int {
   seen.sum(band => band.dyes.count(other => other == dye))
 }
 
-fn shows(dye: Band, palette: Palette) -> Bool {
+fn shows(dye: StripDye, palette: Palette) -> Bool {
   difference(Look.alone(dye).printed_in(palette), Look.blank()) > 0
 }
 
 // A dye that's too pale to score in gray may still be seen there, so the bench counts too.
-fn shows_anywhere(dye: Band, palette: Palette) -> Bool { shows(dye, :color) or shows(dye, palette) }
+fn shows_anywhere(dye: StripDye, palette: Palette) -> Bool {
+  shows(dye, :color) or shows(dye, palette)
+}
 
-fn kept_dyes(strip: Strip, palette: Palette) -> List<Band> {
+fn kept_dyes(strip: Strip, palette: Palette) -> List<StripDye> {
   claim result.size > 0
-  claim if strip.bands.any(dye => shows_anywhere(dye, palette)) {
-    every dye in strip.bands {
+  claim if strip.dyes.any(dye => shows_anywhere(dye, palette)) {
+    every dye in strip.dyes {
       result.count(other => other == dye)
-        == if shows_anywhere(dye, palette) { strip.bands.count(other => other == dye) } else { 0 }
+        == if shows_anywhere(dye, palette) { strip.dyes.count(other => other == dye) } else { 0 }
     }
   }
 
   dyes = strip.by_cling()
   showing = dyes.filter(dye => shows_anywhere(dye, palette))
-  prove every dye in strip.bands {
-    dyes.count(other => other == dye) == strip.bands.count(other => other == dye)
+  prove every dye in strip.dyes {
+    dyes.count(other => other == dye) == strip.dyes.count(other => other == dye)
   }
 
-  prove every dye in strip.bands {
+  prove every dye in strip.dyes {
     every other in dyes {
       if other == dye {
         shows_anywhere(other, palette) == shows_anywhere(dye, palette)
@@ -78,42 +81,44 @@ fn kept_dyes(strip: Strip, palette: Palette) -> List<Band> {
     }
   }
 
-  prove every dye in strip.bands {
+  prove every dye in strip.dyes {
     if shows_anywhere(dye, palette) {
       showing.count(other => other == dye) == dyes.count(other => other == dye)
     }
   }
 
-  prove every dye in strip.bands {
+  prove every dye in strip.dyes {
     if not shows_anywhere(dye, palette) { showing.count(other => other == dye) == 0 }
   }
 
   if showing.is_empty() { dyes.filter(dye => dye.trace.units > 0) } else { showing }
 }
 
-fn join_close(dyes: [Band]) -> List<SeenBand> {
+fn join_close(dyes: [StripDye]) -> List<Band> {
   claim if dyes.size > 0 { result.size > 0 }
-  claim every dye: Band { times_in(result, dye) == dyes.count(other => other == dye) }
+  claim every dye: StripDye { times_in(result, dye) == dyes.count(other => other == dye) }
 
-  var joined = List<SeenBand>()
+  var joined = List<Band>()
   for at, dye in dyes {
-    invariant every one: Band {
+    invariant every one: StripDye {
       times_in(joined, one) == dyes[..at].count(other => other == one)
     }
 
     if at > 0 and are_close(dyes[at - 1], dye) {
       joined[joined.size - 1].dyes.push(dye)
     } else {
-      joined.push(SeenBand { dyes: [dye] })
+      joined.push(Band { dyes: [dye] })
     }
   }
 
   joined
 }
 
-fn are_close(a: Band, b: Band) -> Bool { (printed_mm(a) - printed_mm(b)).abs() <= joining_mm }
+fn are_close(a: StripDye, b: StripDye) -> Bool {
+  (printed_mm(a) - printed_mm(b)).abs() <= joining_mm
+}
 
-fn printed_mm(dye: Band) -> Int {
+fn printed_mm(dye: StripDye) -> Int {
   whole_mm(dye.trace.height_mm() else panic("a kept dye has units"))
 }
 
@@ -123,18 +128,18 @@ fn whole_mm(height: F64) -> Int {
 }
 
 // Could a student miss this band because her sheet is gray?
-pub fn SeenBand.is_faint(self, palette: Palette) -> Bool {
+pub fn Band.is_faint(self, palette: Palette) -> Bool {
   palette is :gray and not @dyes.any(dye => shows(dye, :gray))
 }
 
 // Returns the bands that a student could take for the lowest, from the bottom up.
-pub fn possibly_lowest(seen: [SeenBand], palette: Palette) -> List<SeenBand> {
+pub fn possibly_lowest(seen: [Band], palette: Palette) -> List<Band> {
   highest = seen.find_last_where(band => not band.is_faint(palette)) else 0
   seen[highest..].reversed()
 }
 
 // Does neither color nor a gap part this band from the one above it? `look` is their whole strip.
-pub fn SeenBand.runs_into(self, above: SeenBand, look: Look, palette: Palette) -> Bool {
+pub fn Band.runs_into(self, above: Band, look: Look, palette: Palette) -> Bool {
   shares_color = @dyes.any(dye => above.dyes.any(other => other.color == dye.color))
   if palette is :color and not shares_color { return false }
 
@@ -143,7 +148,7 @@ pub fn SeenBand.runs_into(self, above: SeenBand, look: Look, palette: Palette) -
 }
 
 // Returns the cell that starts at the band's printed height.
-fn SeenBand.middle_cell(self) -> Int { ink_line + whole_mm(@height_mm()) * cells_per_mm }
+fn Band.middle_cell(self) -> Int { ink_line + whole_mm(@height_mm()) * cells_per_mm }
 
 // Is any of these grays white, or plainly lighter than both one before it and one after it?
 fn has_gap(levels: [Int]) -> Bool {

@@ -60,7 +60,7 @@ test "bands go from the top down, even if a single unit has outrun a dye that cl
 test "a dye alone looks as it does when the others are white" {
   seconds = each(0, 5, 60)
   mixed = strip_of([("red", 20, 1), ("blue", 25, 30)], seconds)
-  expect Look.alone(mixed.bands[0])
+  expect Look.alone(mixed.dyes[0])
     == Look.of(strip_of([("red", 20, 1), ("white", 25, 30)], seconds))
 }
 
@@ -83,22 +83,22 @@ test "the bands agree with a plain model" (samples: [(trace.Cling, Weight); 5], 
     var listed = lab_with(dyes)
     for other in 0..5 {
       if other != at {
-        listed.pens[0].recipe[other].dye.color = climbed.bands[1].color
+        listed.pens[0].recipe[other].dye.color = climbed.dyes[1].color
       }
     }
 
     alone = helpers.look_afresh(listed, 0, 0, time)
     points = [alone, alone.printed_in(palette)].map(own => difference(own, Look.blank()))
     if points != [0, 0] { showing.push(at) }
-    if climbed.bands[at].trace.units > 0 { present.push(at) }
+    if climbed.dyes[at].trace.units > 0 { present.push(at) }
   }
 
   var model = List<ModelBand>(), previous: Int? = none
   for at in if showing.is_empty() { present } else { showing } {
     var own = ModelBand { name: colors[at], units: 0, quarter_mms: 0 }
     for cell in 0..climbed.edge {
-      own.units += climbed.bands[at].trace.units_in(cell)
-      own.quarter_mms += climbed.bands[at].trace.units_in(cell) * (2 * cell - 39)
+      own.units += climbed.dyes[at].trace.units_in(cell)
+      own.quarter_mms += climbed.dyes[at].trace.units_in(cell) * (2 * cell - 39)
     }
 
     printed = own.height_mm().to_fixed(0).to_int() else panic("a height is a number")

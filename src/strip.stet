@@ -29,7 +29,7 @@ spec fn is_share(units: Int, recipe: [Ingredient], at: Int) -> Bool {
 
 // Divides a line of ink among a recipe's dyes. What's left over from rounding one share down is
 // carried to the next.
-fn deal(recipe: [Ingredient]) -> List<Units> {
+fn share_out(recipe: [Ingredient]) -> List<Units> {
   require recipe.size > 0
   claim result.size == recipe.size
   claim result.sum() == units_per_line
@@ -50,33 +50,34 @@ fn deal(recipe: [Ingredient]) -> List<Units> {
   shares
 }
 
-pub data Band { dye: Text, color: Color, trace: Trace }
+// One of a pen's dyes, as it lies on the strip.
+pub data StripDye { name: Text, color: Color, trace: Trace }
 
 pub type Strip {
   minutes: Minutes,
   pub readonly seconds: Seconds,
   pub readonly edge: Size,  // The first dry cell.
-  pub readonly bands: List<Band>,
+  pub readonly dyes: List<StripDye>,
 }
   // The whole line of ink is always on the strip.
-  claim @bands.sum(band => Int(band.trace.units)) == units_per_line
+  claim @dyes.sum(dye => Int(dye.trace.units)) == units_per_line
   // Every dye's layers end at the wet edge.
-  claim every band in @bands { band.trace.edge() == @edge }
+  claim every dye in @dyes { dye.trace.edge() == @edge }
   // The edge is where the liquid has reached by the strip's clock.
   claim @edge == edge_at(@minutes, @seconds)
 
 // Counts each dye, cell by cell.
 spec fn Strip.amounts(self) -> [Int] {
-  @bands.map(band => band.trace.wet.sum() + band.trace.fixed.sum())
+  @dyes.map(dye => dye.trace.wet.sum() + dye.trace.fixed.sum())
 }
 
-spec fn Strip.dyes(self) -> [(Text, Color, Cling)] {
-  @bands.map(band => (band.dye, band.color, band.trace.cling))
+spec fn Strip.identities(self) -> [(Text, Color, Cling)] {
+  @dyes.map(dye => (dye.name, dye.color, dye.trace.cling))
 }
 
 // Returns one dye as its line is drawn, or none if that would panic. Only claims use this.
 fn drawn(recipe: [Ingredient], at: Size, liquid: Size) -> Trace? {
-  Trace(deal(recipe)[at], recipe[at].dye.clings[liquid])
+  Trace(share_out(recipe)[at], recipe[at].dye.clings[liquid])
 }
 
 // Returns a strip that has just been stood in a liquid. `pen` and `liquid` are positions in `lab`.
@@ -84,31 +85,35 @@ pub fn Strip.new(lab: Lab, pen: Size, liquid: Size) -> Strip {
   claim result.seconds == 0 and result.minutes == lab.liquids[liquid].minutes
 
   // It has just the pen's dyes, in the recipe's shares, and they cling as they do in this liquid.
-  claim result.bands.size == lab.pens[pen].recipe.size
-  claim every at, band in result.bands {
-    dye = lab.pens[pen].recipe[at].dye
-    band.dye == dye.name
-      and band.color == dye.color
-      and band.trace.cling == dye.clings[liquid]
-      and is_share(band.trace.units, lab.pens[pen].recipe, at)
+  claim result.dyes.size == lab.pens[pen].recipe.size
+  claim every at, dye in result.dyes {
+    listed = lab.pens[pen].recipe[at].dye
+    dye.name == listed.name
+      and dye.color == listed.color
+      and dye.trace.cling == listed.clings[liquid]
+      and is_share(dye.trace.units, lab.pens[pen].recipe, at)
   }
 
   // The pen's name and its place in the list make no difference.
-  claim every at, band in result.bands { drawn(lab.pens[pen].recipe, at, liquid) == band.trace }
+  claim every at, dye in result.dyes { drawn(lab.pens[pen].recipe, at, liquid) == dye.trace }
 
   recipe = lab.pens[pen].recipe
-  shares = deal(recipe)
-  var bands = List<Band>()
+  shares = share_out(recipe)
+  var dyes = List<StripDye>()
   for at, units in shares {
-    dye = recipe[at].dye
-    bands.push(Band { dye: dye.name, color: dye.color, trace: Trace(units, dye.clings[liquid]) })
+    listed = recipe[at].dye
+    dyes.push(StripDye {
+      name: listed.name,
+      color: listed.color,
+      trace: Trace(units, listed.clings[liquid]),
+    })
   }
 
-  Strip { minutes: lab.liquids[liquid].minutes, seconds: 0, edge: ink_top, bands }
+  Strip { minutes: lab.liquids[liquid].minutes, seconds: 0, edge: ink_top, dyes }
 }
 
 // Returns the dyes in the key's order, in which the one that clings least is first.
-pub fn Strip.by_cling(self) -> List<Band> { @bands.sorted_by(band => Int(band.trace.cling)) }
+pub fn Strip.by_cling(self) -> List<StripDye> { @dyes.sorted_by(dye => Int(dye.trace.cling)) }
 
 // Lets the liquid climb until the clock shows `stop`.
 pub fn Strip.run_until(edit self, stop: Seconds) {
@@ -118,8 +123,8 @@ pub fn Strip.run_until(edit self, stop: Seconds) {
   // No dye turns into another.
   claim @amounts() == (old self).amounts()
 
-  // Each band stays the same dye, in the same liquid.
-  claim @minutes == old @minutes and @dyes() == (old self).dyes()
+  // Each dye stays the same one, in the same liquid.
+  claim @minutes == old @minutes and @identities() == (old self).identities()
 
   // Stopping to look at a strip doesn't change how it goes on.
   claim every fresh: Strip {
@@ -143,10 +148,10 @@ fn ticked(strip: Strip) -> Strip? {
 fn Strip.tick(edit self) {
   claim @seconds == old @seconds + 1
   claim @amounts() == (old self).amounts()
-  claim @minutes == old @minutes and @dyes() == (old self).dyes()
+  claim @minutes == old @minutes and @identities() == (old self).identities()
 
   @seconds += 1
   cells = Size(edge_at(@minutes, @seconds) - @edge)
-  for edit band in @bands { band.trace.climb(cells) }
+  for edit dye in @dyes { dye.trace.climb(cells) }
   @edge += cells
 }

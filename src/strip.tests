@@ -28,7 +28,7 @@ test "the edge never falls" (minutes: Minutes, a: Seconds, b: Seconds) {
 test "each dye gets its share of the line, to within one unit" (first: Parts, others: List<Parts>) {
   parts = [first] + others
   dye = Dye { name: "Red", color: colors.rgb(255, 0, 0), clings: [] }
-  shares = deal(parts.map(count => Ingredient { dye, parts: count }))
+  shares = share_out(parts.map(count => Ingredient { dye, parts: count }))
   whole = parts.sum(count => Int(count))
   for at, share in shares { expect (share * whole - 1_000_000 * parts[at]).abs() < whole }
 }
@@ -40,9 +40,9 @@ test "in every second, all the dye is on wet paper" {
     expect strip.edge == edge_at(10, second)
 
     var counts = List<Int>()
-    for band in strip.bands {
+    for dye in strip.dyes {
       var count = 0
-      for cell in 0..strip.edge { count += band.trace.units_in(cell) }
+      for cell in 0..strip.edge { count += dye.trace.units_in(cell) }
       counts.push(count)
     }
 
@@ -51,13 +51,13 @@ test "in every second, all the dye is on wet paper" {
 }
 
 test "a mixture separates by how its dyes cling in that liquid" {
-  heights = strip_after(0, 0, 600).bands.map(band => (band.trace.height_mm() else -1.0).round())
+  heights = strip_after(0, 0, 600).dyes.map(dye => (dye.trace.height_mm() else -1.0).round())
   expect heights == [98.0, 40.0, 0.0]
 }
 
 test "a slow liquid leaves a blurrier band at the same height" {
-  fast = strip_after(1, 0, 600).bands[0].trace
-  slow = strip_after(1, 1, 12_000).bands[0].trace
+  fast = strip_after(1, 0, 600).dyes[0].trace
+  slow = strip_after(1, 1, 12_000).dyes[0].trace
   middle = ink_line + 40 * cells_per_mm
   expect ((slow.height_mm() else 0.0) - 40.0).abs() < 1.0
   expect slow.units_in(middle) < fast.units_in(middle) * 3 / 4

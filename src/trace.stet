@@ -109,7 +109,7 @@ fn Trace.drift(edit self) {
   }
 }
 
-// Returns how far the middle of the band is above the ink line, or none if there's no dye.
+// Returns how far the middle of the dye is above the ink line, or none if it has no units.
 pub fn Trace.height_mm(self) -> F64? {
   if @units == 0 { return none }
 
