@@ -1,6 +1,6 @@
 // What a strip looks like. The comparison and every picture take their colors from here.
 import colors { Color }
-import ./strip { StripDye, Strip, height }
+import ./strip { Strip, StripDye, height }
 
 // A cell with this much of one dye has exactly the color that the lab file gives it.
 const full_color_units = 20_000.0

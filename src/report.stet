@@ -3,6 +3,7 @@ import unicode
 import ./compare
 import ./fairness { Rival }
 import ./group { Group }
+import ./measure { Height }
 import ./rehearsal { Rehearsal }
 import ./seen
 import ./strip { Seconds, Strip }
@@ -92,18 +93,16 @@ fn dye_table(strip: Strip) -> Text {
   for dye in strip.by_cling() {
     noun = if dye.trace.units == 1 { "unit" } else { "units" }
     var row: List<Text> = [" ", dye.name, "{dye.trace.units.with_commas()} {noun}"]
-    if dye.trace.height_mm() is some(height) { row.append(measures(height, strip)) }
+    if Height.of([dye]) is some(height) { row.append(measures(height, strip)) }
     rows.push(row)
   }
 
   unicode.format_table(rows, [:left, :left, :right, :right])
 }
 
-// Writes a band's height and its Rf, which is that height as a share of the wet edge's.
-fn measures(height: F64, strip: Strip) -> List<Text> {
-  // Drift can leave the middle of a band that hardly climbs a hair below the line.
-  shown = max(height, 0.0)
-  ["{shown.to_fixed(0)} mm", "Rf {(shown / edge_mm(strip)).to_fixed(2)}"]
+// Writes a height and its Rf, which is that height as a share of the wet edge's.
+fn measures(height: Height, strip: Strip) -> List<Text> {
+  ["{height.whole_mm()} mm", "Rf {(height.mm / edge_mm(strip)).to_fixed(2)}"]
 }
 
 // Answers the worksheet's four questions, for the groups whose mystery is this pen.
@@ -112,7 +111,7 @@ fn answers(rehearsal: Rehearsal, pen: Size) -> Text {
   visible = seen.bands(strip, rehearsal.palette)
   var rows = List<Text>()
   for at, band in visible {
-    var row = "{band.name()}: {measures(band.height_mm(), strip).join(", ")}"
+    var row = "{band.name()}: {measures(band.height(), strip).join(", ")}"
     if band.is_faint(rehearsal.palette) { row.add(" (faint)") }
     if at > 0 and band.runs_into(visible[at - 1], rehearsal.looks[pen], rehearsal.palette) {
       row.add(" (runs into the band above)")

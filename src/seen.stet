@@ -2,7 +2,8 @@
 // together.
 import ./compare { difference }
 import ./look { Look, Palette, white }
-import ./strip { StripDye, Strip }
+import ./measure { Height }
+import ./strip { Strip, StripDye }
 import ./trace { cells_per_mm, ink_line }
 
 // Dyes whose heights in the key differ by no more than this look like one band.
@@ -16,11 +17,9 @@ pub data Band { dyes: List<StripDye> }
 
 pub fn Band.name(self) -> Text { @dyes.map(dye => dye.name).join(" + ") }
 
-// Returns the mean height of all the band's units. Drift can leave that a hair below the line.
-pub fn Band.height_mm(self) -> F64 {
-  units = @dyes.sum(dye => Int(dye.trace.units))
-  max(@dyes.sum(dye => dye.trace.total_height_mm()) / F64(units), 0.0)
-}
+pub fn Band.height(self) -> Height { height_of(@dyes) }
+
+fn height_of(kept: [StripDye]) -> Height { Height.of(kept) else panic("a kept dye has units") }
 
 // Returns the bands that a student may see on a strip, from the top down.
 pub fn bands(strip: Strip, palette: Palette) -> List<Band> {
@@ -42,7 +41,7 @@ pub fn bands(strip: Strip, palette: Palette) -> List<Band> {
   }
 
   // The key's order isn't always by height, since a dye of a few units can outrun its cling.
-  join_close(kept_dyes(strip, palette)).sorted_by(band => -band.height_mm())
+  join_close(kept_dyes(strip, palette)).sorted_by(band => -band.height().mm)
 }
 
 spec fn times_in(seen: [Band], dye: StripDye) -> Int {
@@ -115,16 +114,7 @@ fn join_close(dyes: [StripDye]) -> List<Band> {
 }
 
 fn are_close(a: StripDye, b: StripDye) -> Bool {
-  (printed_mm(a) - printed_mm(b)).abs() <= joining_mm
-}
-
-fn printed_mm(dye: StripDye) -> Int {
-  whole_mm(dye.trace.height_mm() else panic("a kept dye has units"))
-}
-
-// Rounds a height as the key prints it.
-fn whole_mm(height: F64) -> Int {
-  max(height, 0.0).round().to_int() else panic("a height is on the strip")
+  (height_of([a]).whole_mm() - height_of([b]).whole_mm()).abs() <= joining_mm
 }
 
 // Could a student miss this band because her sheet is gray?
@@ -148,7 +138,7 @@ pub fn Band.runs_into(self, above: Band, look: Look, palette: Palette) -> Bool {
 }
 
 // Returns the cell that starts at the band's printed height.
-fn Band.middle_cell(self) -> Int { ink_line + whole_mm(@height_mm()) * cells_per_mm }
+fn Band.middle_cell(self) -> Int { ink_line + @height().whole_mm() * cells_per_mm }
 
 // Is any of these grays white, or plainly lighter than both one before it and one after it?
 fn has_gap(levels: [Int]) -> Bool {

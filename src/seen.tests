@@ -18,7 +18,7 @@ fn strip_of(dyes: [(Str, Int, Int)], seconds: Seconds = 60) -> Strip {
 }
 
 fn seen_on(dyes: [(Str, Int, Int)], palette: Palette = :color) -> List<Text> {
-  bands(strip_of(dyes), palette).map(band => "{band.name()} at {band.height_mm().to_fixed(0)}")
+  bands(strip_of(dyes), palette).map(band => "{band.name()} at {band.height().whole_mm()}")
 }
 
 // Both pairs are really 5.94 mm apart. The key prints the first as 49 and 44.
@@ -114,7 +114,7 @@ test "the bands agree with a plain model" (samples: [(trace.Cling, Weight); 5], 
     previous = printed
   }
 
-  expect bands(climbed, palette).map(band => (band.name(), band.height_mm()))
+  expect bands(climbed, palette).map(band => (band.name(), band.height().mm))
     == model.map(band => (band.name, band.height_mm())).sorted_by(band => -band.1)
 }
 

@@ -1,4 +1,5 @@
 import ./lab { Dye, Parts }
+import ./trace { height_of }
 
 const shelf = """
   liquid Water: 10 minutes
@@ -51,7 +52,7 @@ test "in every second, all the dye is on wet paper" {
 }
 
 test "a mixture separates by how its dyes cling in that liquid" {
-  heights = strip_after(0, 0, 600).dyes.map(dye => (dye.trace.height_mm() else -1.0).round())
+  heights = strip_after(0, 0, 600).dyes.map(dye => height_of(dye.trace).round())
   expect heights == [98.0, 40.0, 0.0]
 }
 
@@ -59,6 +60,6 @@ test "a slow liquid leaves a blurrier band at the same height" {
   fast = strip_after(1, 0, 600).dyes[0].trace
   slow = strip_after(1, 1, 12_000).dyes[0].trace
   middle = ink_line + 40 * cells_per_mm
-  expect ((slow.height_mm() else 0.0) - 40.0).abs() < 1.0
+  expect (height_of(slow) - 40.0).abs() < 1.0
   expect slow.units_in(middle) < fast.units_in(middle) * 3 / 4
 }

@@ -109,13 +109,6 @@ fn Trace.drift(edit self) {
   }
 }
 
-// Returns how far the middle of the dye is above the ink line, or none if it has no units.
-pub fn Trace.height_mm(self) -> F64? {
-  if @units == 0 { return none }
-
-  @total_height_mm() / F64(@units)
-}
-
 // Adds up how far each unit is above the ink line.
 pub fn Trace.total_height_mm(self) -> F64 {
   var moment = 0.0

@@ -10,7 +10,8 @@ fn after_rising(cling: Cling, cells: Int) -> Trace {
   trace
 }
 
-fn height_of(trace: Trace) -> F64 { trace.height_mm() else panic("the trace has dye") }
+// Unlike a height in the key, this one may be below the ink line.
+pub fn height_of(trace: Trace) -> F64 { trace.total_height_mm() / F64(trace.units) }
 
 test "no steps lose or create dye" (units: Units, cling: Cling, steps: List<Step>) {
   var trace = Trace.new(units, cling)
@@ -46,5 +47,3 @@ test "drifting flattens a band without moving it" {
   expect (blurred.wet.max() else 0) < (sharp.wet.max() else 0)
   expect (height_of(blurred) - height_of(sharp)).abs() < 0.01
 }
-
-expect Trace.new(0, 50).height_mm() is none
