@@ -1,7 +1,8 @@
 import ./helpers { look_afresh, look_of }
 import ./lab
+import ./stopwatch { Seconds }
 
-fn is_told_apart(a: Str, b: Str, seconds: strip.Seconds = 600) -> Bool {
+fn is_told_apart(a: Str, b: Str, seconds: Seconds = 600) -> Bool {
   (first, second) = (look_of(a, seconds), look_of(b, seconds))
   expect difference(first, second) == difference(second, first)
   difference(first, second) >= points_needed

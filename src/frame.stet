@@ -3,8 +3,8 @@ import unicode/wrapping
 import ./canvas { Canvas, letter_height, letter_width, lettering }
 import ./lab { Pen }
 import ./look { Look, Rgb, white }
-import ./report
-import ./strip { Seconds }
+import ./stopwatch { Seconds, clock }
+import ./strip
 import ./trace { cells_per_mm, ink_line }
 
 // The frames are numbered from 0, the start, to this one, the stop.
@@ -65,7 +65,7 @@ fn lane_left(pen: Int) -> Int { ruler_width + pen * lane_width }
 
 fn draw_heading(edit picture: Canvas, liquid_name: Str, now: Seconds, stop: Seconds) {
   room = picture.width - 2 * margin
-  time = "{report.clock(now)} / {report.clock(stop)}"
+  time = "{clock(now)} / {clock(stop)}"
   name = shortened(lettering(liquid_name), room / letter_width - time.size - 2)
   picture.write(margin, 16, name, chalk)
   picture.write(margin + room - time.size * letter_width, 16, time, chalk)

@@ -1,6 +1,7 @@
 import ./lab { Lab }
 import ./look { Look }
-import ./strip { Seconds, Strip }
+import ./stopwatch { Seconds }
+import ./strip { Strip }
 
 const shelf = """
   liquid Water: 10 minutes

@@ -9,7 +9,7 @@ import ./look { Palette }
 import ./rehearsal { Rehearsal, rehearse }
 import ./replay { are_looks_of, are_strips_of }
 import ./report
-import ./strip { Seconds }
+import ./stopwatch { Seconds }
 import ./trial
 import ./worksheet
 

@@ -5,7 +5,8 @@ import ./lab { Lab, Minutes }
 import ./look { Look, Palette }
 import ./puzzle { Puzzle }
 import ./replay { are_looks_of, are_strips_of }
-import ./strip { Seconds, Strip }
+import ./stopwatch { Seconds }
+import ./strip { Strip }
 import ./trial { Trial }
 
 pub type Rehearsal {

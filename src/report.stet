@@ -6,12 +6,10 @@ import ./group { Group }
 import ./measure { Height }
 import ./rehearsal { Rehearsal }
 import ./seen
-import ./strip { Seconds, Strip }
+import ./stopwatch { clock }
+import ./strip { Strip }
 import ./trace { cells_per_mm, ink_line }
 import ./trial
-
-// Formats a time as a stopwatch shows it, in minutes and seconds.
-pub fn clock(seconds: Seconds) -> Text { "{seconds / 60}:{(seconds % 60).zero_pad(2)}" }
 
 pub fn text(rehearsal: Rehearsal) -> Text {
   var sections: List<Text> = [liquids(rehearsal), advice(rehearsal) + passed_over(rehearsal)]

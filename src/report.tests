@@ -4,8 +4,6 @@ import ./look { Look, Palette }
 import ./readers { PrintedStrip, bands_answered, strips_on }
 import ./worksheet
 
-expect [0, 59, 450, 86_400].map(seconds => clock(seconds)) == ["0:00", "0:59", "7:30", "1440:00"]
-
 test "a dye whose share rounds to one unit, or to none, is still listed" {
   recipe = "1 part green, 1 part cyan, 1000000 parts soot"
   listed = dye_table(Strip(lab_of([recipe, recipe]), 0, 0))

@@ -1,6 +1,6 @@
 import ./helpers
 import ./lab { Lab }
-import ./strip { Seconds }
+import ./stopwatch { Seconds }
 import ./trace
 
 // Each dye is its color, which is also its name, then its cling and its parts.

@@ -1,12 +1,11 @@
 // One pen's ink on one strip, as a liquid climbs it.
 import colors { Color }
 import ./lab { Ingredient, Lab, Minutes }
+import ./stopwatch { Seconds }
 import ./trace { Cling, Trace, Units, cells_per_mm, ink_line, ink_top, units_per_line }
 
 // The strip ends 10 cm above the ink line.
 pub const height = ink_line + 100 * cells_per_mm
-
-pub type Seconds = Int where 0 <= it <= 1440 * 60
 
 // Returns how many cells are wet after `seconds`, in a liquid that takes `minutes` to reach the
 // top. The square of the height grows steadily (Washburn's law), so the edge slows as it rises.

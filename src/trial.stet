@@ -4,7 +4,8 @@ import ./fairness { is_fair }
 import ./lab { Lab, Minutes }
 import ./look { Look }
 import ./replay { are_looks_of, are_strips_of }
-import ./strip { Seconds, Strip }
+import ./stopwatch { Seconds }
+import ./strip { Strip }
 
 const seconds_between_stops = 30
 

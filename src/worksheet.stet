@@ -6,9 +6,8 @@ import ./label { Room }
 import ./look { Look, Palette, Rgb }
 import ./puzzle { Puzzle }
 import ./rehearsal { Rehearsal }
-import ./report
 import ./seen
-import ./strip { Seconds }
+import ./stopwatch { Seconds, clock }
 import ./trace { cells_per_mm, ink_line }
 
 // With one row of strips, this is an A4 page. Each further row makes the page longer.
@@ -95,7 +94,7 @@ pub fn svg(
 
 fn heading(liquid_name: Str, stop: Seconds, owner: Group?, palette: Palette) -> Html {
   trial: Html = """
-    <text x="12" y="41"><tspan font-weight="bold">Time:</tspan> {report.clock(stop)}<tspan dx="8"
+    <text x="12" y="41"><tspan font-weight="bold">Time:</tspan> {clock(stop)}<tspan dx="8"
       font-weight="bold">Liquid:</tspan> {label.shortened(liquid_name, liquid_room)}</text>
     """
   """
