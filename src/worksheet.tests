@@ -15,10 +15,21 @@ const recipes: List<Str> = [
   "1 part cyan, 1 part yellow",
 ]
 
-fn sheet(pens: Size, mystery: Size, name: Str = "Biro", palette: Palette = :color) -> Text {
+// Draws a worksheet for the first few recipes, as they look after 2:30 whatever `stop` says. A
+// `name` is given to the liquid and to every pen.
+fn sheet(
+  pens: Size,
+  mystery: Size?,
+  name: Str? = none,
+  palette: Palette = :color,
+  owner: Group? = none,
+  band_rows: Size = 4,
+  stop: Seconds = 150,
+) -> Text {
   looks = recipes[..pens].map(recipe => look_of(recipe, 150))
-  [puzzle] = deal(judge(looks, palette), mystery, 1) else panic("these pens can be told apart")
-  svg(lab_of(recipes[..pens]).pens.map(pen => Pen { ..pen, name }), puzzle, name, 150)
+  [puzzle] = deal(judge(looks, palette), mystery, 1) else panic("the mystery is fair")
+  named = lab_of(recipes[..pens]).pens.map(pen => Pen { ..pen, name: name else pen.name })
+  svg(named, puzzle, name else "Water", stop, owner, band_rows)
 }
 
 test "only the mystery strip's own colors depend on the answer" {
@@ -33,8 +44,7 @@ test "only the mystery strip's own colors depend on the answer" {
 test "in every row, each strip has its own pen's number, name and colors" {
   mystery = each(0, 3, 6)
   looks = recipes.map(recipe => look_of(recipe, 150))
-  [puzzle] = deal(judge(looks, :color), mystery, 1) else panic("these pens can be told apart")
-  strips = strips_on(svg(lab_of(recipes).pens, puzzle, "Water", 150))
+  strips = strips_on(sheet(7, mystery))
   expect strips.map(strip => strip.mark) == ["?", "1", "2", "3", "4", "5", "6", "?", "7"]
   for strip in strips {
     if strip.mark.to_int() is some(number) {
@@ -77,26 +87,14 @@ test "no strip covers another or runs off the page, and each row's ruler starts 
   }
 }
 
-fn group_sheet(pens: Size, owner: Group, band_rows: Size) -> Text {
-  looks = recipes[..pens].map(recipe => look_of(recipe, 150))
-  svg(
-    lab_of(recipes[..pens]).pens,
-    deal(judge(looks, :color), 0, 1)[0],
-    "Water",
-    150,
-    owner,
-    band_rows,
-  )
-}
-
 test "the heading names the group, if there is one" {
-  expect words_on(group_sheet(2, 25, 4)).starts_with("Which pen wrote the note? Group Z Name ")
+  expect words_on(sheet(2, 0, owner: 25)).starts_with("Which pen wrote the note? Group Z Name ")
   expect words_on(sheet(2, 0)).starts_with("Which pen wrote the note? Name ")
 }
 
 test "the questions make room for each band's row, and six pens with six rows fit on A4" {
   (pens, rows) = (each(6, 7), each(4, 5, 6, 7, 17))
-  page = group_sheet(pens, 0, rows)
+  page = sheet(pens, 0, owner: 0, band_rows: rows)
   expect blanks_on(page, 78.0).size == rows
   expect (page_length(page) == 297.0) == (pens <= 6 and rows <= 6)
   expect page.contains("viewBox=\"0 0 210 {page_length(page)}\"")
@@ -112,9 +110,7 @@ test "the questions make room for each band's row, and six pens with six rows fi
 test "every kind of worksheet says which ruler to use among its questions, in no extra room" {
   (pens, length) = each((2, 297.0), (7, 439.0))
   (owner, rows, overflow): (Group?, Size, F64) = each((none, 4, 0.0), (0, 6, 0.0), (25, 7, 7.0))
-  looks = recipes[..pens].map(recipe => look_of(recipe, 150))
-  made = deal(judge(looks, each(Palette.all)), none, 1)[0]
-  page = svg(lab_of(recipes[..pens]).pens, made, "Water", 150, owner, rows)
+  page = sheet(pens, none, palette: each(Palette.all), owner: owner, band_rows: rows)
   last_part = page.split_text(`<g transform=`).last() else panic("there are no questions")
   expect words_on(last_part).contains(" Measure with the printed ruler. ")
   expect page_length(page) == length + overflow
@@ -137,9 +133,7 @@ expect lines_of("Чёрный маркер 万年筆万年筆万年筆") == ["Ч
 
 // Gives one name to the liquid and to a full row of pens, beside the widest time.
 fn expect_room_for(name: Str) {
-  looks = recipes[..6].map(recipe => look_of(recipe, 150))
-  pens = lab_of(recipes[..6]).pens.map(pen => Pen { ..pen, name })
-  page = svg(pens, deal(judge(looks, :color), 0, 1)[0], name, 86_400)
+  page = sheet(6, 0, name, stop: 86_400)
   var taken_to = 0.0
   for strip in strips_on(page) {
     expect strip.name_left >= taken_to + 1.0
@@ -187,10 +181,8 @@ fn without_paints(page: Str) -> List<Text> {
 
 test "a gray worksheet differs only in its colors, which are all gray, and in two words" {
   (owner, rows): (Group?, Size) = each((none, 4), (1, 7))
-  looks = recipes.map(recipe => look_of(recipe, 150))
-  pens = lab_of(recipes).pens
-  colored = svg(pens, deal(judge(looks, :color), 3, 1)[0], "Water", 150, owner, rows)
-  gray = svg(pens, deal(judge(looks, :gray), 3, 1)[0], "Water", 150, owner, rows)
+  colored = sheet(7, 3, owner: owner, band_rows: rows)
+  gray = sheet(7, 3, palette: :gray, owner: owner, band_rows: rows)
   expect is_all_gray(gray)
   expect paints_on(gray) == paints_on(colored).map(paint => paint.printed_in(:gray))
 
