@@ -42,6 +42,9 @@ const panel = Rgb { red: 0xe9, green: 0xed, blue: 0xf2 }
 const usual_band_rows = 4
 const band_rows_on_a4 = 6
 
+// One strip on the page. `ink_id` names its gradient, `mark` is at its top and `name` is under it.
+data PaperStrip { ink_id: Text, mark: Text, name: Str, look: read Look }
+
 // Returns how many rows question 2 has. It's the same for every group, so that the rows don't say
 // whose mystery is which.
 pub fn count_band_rows(rehearsal: Rehearsal) -> Size {
@@ -66,14 +69,30 @@ pub fn svg(
 ) -> Text {
   require pens.size == puzzle.looks.size
 
-  var inks: List<Html> = [gradient("mystery", puzzle.looks[puzzle.mystery])]
-  for at, look in puzzle.looks { inks.push(gradient("pen-{at + 1}", look)) }
+  mystery = PaperStrip {
+    ink_id: "mystery",
+    mark: "?",
+    name: "Mystery ink",
+    look: puzzle.looks[puzzle.mystery],
+  }
+
+  numbered = List.filled_by(pens.size, at => PaperStrip {
+    ink_id: "pen-{at + 1}",
+    mark: "{at + 1}",
+    name: pens[at].name,
+    look: puzzle.looks[at],
+  })
+
+  inks = [gradient(mystery)] + numbered.map(strip => gradient(strip))
 
   palette = puzzle.palette
   is_filtered =
     needs_filter(liquid_name, palette) or pens.any(pen => needs_filter(pen.name, palette))
   filter: Html = if is_filtered { gray_filter() } else { "" }
-  rows = List.filled_by(pens.size.ceil_div(pens_per_row), row => strip_row(pens, puzzle, row))
+  rows = List.filled_by(
+    pens.size.ceil_div(pens_per_row),
+    row => strip_row(mystery, numbered, row, palette),
+  )
   questions_top = heading_height + rows.size * row_height
   overflow = max(band_rows - band_rows_on_a4, 0) * band_row_height(band_rows)
   page_height = questions_top + questions_height + overflow
@@ -102,7 +121,7 @@ fn heading(liquid_name: Str, stop: Seconds, owner: Group?, palette: Palette) -> 
     <text x="132" y="20">Name</text>{rule(144, 198, 20)}
     <text x="12" y="29">A line of each ink was drawn at 0 mm, and a liquid climbed the paper to the dashed line.</text>
     <text x="12" y="35">The mystery ink came from one of the numbered pens.</text>
-    {filter_name(trial, liquid_name, palette)}
+    {kept_in_palette(trial, liquid_name, palette)}
     """
 }
 
@@ -120,8 +139,8 @@ fn gray_filter() -> Html {
   "<filter id='gray'><feColorMatrix type='saturate' values='0'/></filter>"
 }
 
-// Keeps the markup that draws a name within the palette.
-fn filter_name(take drawn: Html, name: Str, palette: Palette) -> Html {
+// Passes the markup that draws a name through the gray filter, if the name needs it.
+fn kept_in_palette(take drawn: Html, name: Str, palette: Palette) -> Html {
   if needs_filter(name, palette) { "<g filter='url(#gray)'>{drawn}</g>" } else { drawn }
 }
 
@@ -134,46 +153,27 @@ fn rule(left: Int, right: Int, y: Int) -> Html {
 fn y_of(cell: Int) -> F64 { F64(surface) - F64(cell) / F64(cells_per_mm) }
 
 // The colors of a strip's wet cells, from the bottom up.
-fn gradient(id: Str, look: Look) -> Html {
+fn gradient(strip: PaperStrip) -> Html {
+  look = strip.look
   var stops = List<Html>()
   for cell, color in look.cells[..look.edge] {
     offset = (F64(cell) + 0.5) / F64(look.edge)
     stops.push("<stop offset='{offset.to_fixed(4)}' stop-color='{hex(color)}'/>")
   }
 
-  "<linearGradient id='{id}' x1='0' y1='1' x2='0' y2='0'>{stops}</linearGradient>\n"
+  "<linearGradient id='{strip.ink_id}' x1='0' y1='1' x2='0' y2='0'>{stops}</linearGradient>\n"
 }
 
 fn hex(color: Rgb) -> Text { "#{color.red.hex(2)}{color.green.hex(2)}{color.blue.hex(2)}" }
 
 // Every row starts with the ruler and the mystery strip, so that they're beside each pen.
-fn strip_row(pens: [Pen], puzzle: Puzzle, row: Size) -> Html {
-  var strips: List<Html> = [
-    paper(
-      mystery_x,
-      "mystery",
-      puzzle.looks[puzzle.mystery].edge,
-      "?",
-      "Mystery ink",
-      puzzle.palette,
-    ),
-  ]
-  first = row * pens_per_row
-  for at in first..min(first + pens_per_row, pens.size) {
-    middle = first_pen_x + (at - first) * lane_width
-    strips.push(
-      paper(
-        middle,
-        "pen-{at + 1}",
-        puzzle.looks[at].edge,
-        "{at + 1}",
-        pens[at].name,
-        puzzle.palette,
-      )
-    )
+fn strip_row(mystery: PaperStrip, numbered: [PaperStrip], row: Size, palette: Palette) -> Html {
+  var strips: List<Html> = [paper(mystery, mystery_x, palette)]
+  for lane, strip in numbered[row * pens_per_row..].first_items(pens_per_row) {
+    strips.push(paper(strip, first_pen_x + lane * lane_width, palette))
   }
 
-  panel_fill = hex(panel.printed_in(puzzle.palette))
+  panel_fill = hex(panel.printed_in(palette))
   """
     <g transform="translate(0 {heading_height + row * row_height})">
     <rect x="{mystery_x - 11}" y="-3" width="22" height="{surface + 13}" rx="2" fill="{panel_fill}"/>
@@ -200,24 +200,24 @@ fn ruler() -> Html {
     """
 }
 
-// Draws one strip, whose ink is the gradient `ink`. The ink's shape ends at the wet edge.
-fn paper(middle: Int, ink: Str, edge: Size, mark: Str, name: Str, palette: Palette) -> Html {
+// Draws one strip. The ink's shape ends at the wet edge.
+fn paper(strip: PaperStrip, middle: Int, palette: Palette) -> Html {
   (left, right) = (middle - paper_width / 2, middle + paper_width / 2)
-  (edge_y, start_y) = (y_of(edge), y_of(ink_line))
+  (edge_y, start_y) = (y_of(strip.look.edge), y_of(ink_line))
   var lines = List<Html>()
-  for at, line in label.wrapped(name, pen_room, pen_name_lines) {
+  for at, line in label.wrapped(strip.name, pen_room, pen_name_lines) {
     y = surface + 6 + at * 4
     lines.push("<text x='{middle}' y='{y}' font-size='{pen_room.font_size_mm}'>{line}</text>")
   }
 
-  caption = filter_name("{lines}", name, palette)
+  caption = kept_in_palette("{lines}", strip.name, palette)
   """
     <g text-anchor="middle">
     <rect x="{left}" width="{paper_width}" height="{surface + 1}" fill="white" stroke="#999" stroke-width="0.2"/>
-    <rect x="{left + 2}" y="{edge_y}" width="{paper_width - 4}" height="{F64(surface) - edge_y}" fill="url(#{ink})"/>
+    <rect x="{left + 2}" y="{edge_y}" width="{paper_width - 4}" height="{F64(surface) - edge_y}" fill="url(#{strip.ink_id})"/>
     <line x1="{left}" y1="{start_y}" x2="{right}" y2="{start_y}" stroke="#666" stroke-width="0.15"/>
     <line x1="{left}" y1="{edge_y}" x2="{right}" y2="{edge_y}" stroke="#666" stroke-width="0.25" stroke-dasharray="1 0.7"/>
-    <text x="{middle}" y="6" font-size="5" font-weight="bold">{mark}</text>{caption}
+    <text x="{middle}" y="6" font-size="5" font-weight="bold">{strip.mark}</text>{caption}
     </g>
 
     """
