@@ -1,5 +1,7 @@
-import ./lab { Lab }
-import ./look { Look }
+import ./group { GroupCount }
+import ./lab { Lab, Minutes }
+import ./look { Look, Palette }
+import ./rehearsal { Rehearsal, rehearse }
 import ./stopwatch { Seconds }
 import ./strip { Strip }
 
@@ -24,6 +26,17 @@ pub fn lab_of(recipes: [Str]) -> Lab {
   var text = "{shelf}\n"
   for at, recipe in recipes { text.add("pen Pen {at + 1}: {recipe}\n") }
   lab.parse(text)
+}
+
+// Rehearses as the command would, with just the options that are given.
+pub fn rehearsal_of(
+  listed: Lab,
+  minutes: Minutes,
+  mystery: Size? = none,
+  groups: GroupCount? = none,
+  palette: Palette = :color,
+) -> Rehearsal {
+  rehearse(listed, minutes, mystery, groups, palette)
 }
 
 // Returns a recipe's strip after `seconds` in water.

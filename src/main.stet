@@ -83,17 +83,12 @@ fn save(rehearsal: Rehearsal, key: Str, folder: Path, lab_file: cli.File) {
   proved require key == report.text(rehearsal)
 
   // Each worksheet is given its own group's puzzle, and the trial that it was judged on.
-  claim before worksheet.svg(pens, puzzle, liquid_name, stop, owner, _) {
-    pens == rehearsal.lab.pens
+  claim before worksheet.svg(template, puzzle) {
+    template.pens == rehearsal.lab.pens
       and worksheet.svg.calls.size < rehearsal.puzzles.size
       and puzzle == rehearsal.puzzles[worksheet.svg.calls.size]
-      and (if rehearsal.groups is none {
-        owner is none
-      } else {
-        owner is some(at) and at == worksheet.svg.calls.size
-      })
-      and liquid_name == rehearsal.lab.liquids[rehearsal.best.liquid].name
-      and stop == rehearsal.best.stop
+      and template.liquid_name == rehearsal.lab.liquids[rehearsal.best.liquid].name
+      and template.stop == rehearsal.best.stop
   }
 
   claim before save_frames(shown, _, _) { shown == rehearsal }
@@ -107,7 +102,7 @@ fn save(rehearsal: Rehearsal, key: Str, folder: Path, lab_file: cli.File) {
   }
 
   // A worksheet is only made once its frames and its key are saved.
-  claim before worksheet.svg(_, _, _, _, _, _) {
+  claim before worksheet.svg(_, _) {
     save_frames returned _ and any io.save(_, bytes, _) returned _ { bytes == key.bytes }
   }
 
@@ -126,20 +121,11 @@ fn save(rehearsal: Rehearsal, key: Str, folder: Path, lab_file: cli.File) {
   save_frames(rehearsal, "{folder}/frames", lab_file)
   spare_lab(lab_file, key_file)
   io.save(key_file, key)
-  band_rows = worksheet.count_band_rows(rehearsal)
-  for at, puzzle in rehearsal.puzzles {
-    owner: Group? = if rehearsal.groups is none { none } else { Group(at) }
-    sheet = sheet_file(folder, owner)
+  template = worksheet.Template.of(rehearsal)
+  for puzzle in rehearsal.puzzles {
+    sheet = sheet_file(folder, puzzle.owner)
     spare_lab(lab_file, sheet)
-    page = worksheet.svg(
-      rehearsal.lab.pens,
-      puzzle,
-      rehearsal.liquid_name(),
-      rehearsal.best.stop,
-      owner,
-      band_rows,
-    )
-    io.save(sheet, page)
+    io.save(sheet, worksheet.svg(template, puzzle))
   }
 }
 

@@ -1,6 +1,7 @@
 // Deals the fair pens to the worksheets, as their mysteries.
 import ./compare { looks_alike }
 import ./fairness { Judgment, as_printed, closest_rival, is_fair, is_fair_in }
+import ./group { Group, GroupCount }
 import ./look { Look, Palette }
 
 // A strip for each pen as it's printed, one of which is the mystery. A worksheet can only be made
@@ -9,6 +10,7 @@ pub type Puzzle {
   pub readonly palette: Palette,
   pub readonly looks: List<Look>,
   pub readonly mystery: Size,
+  pub readonly owner: Group?,  // This is none if the worksheet is for the whole class.
 }
   claim @mystery < @looks.size
   // The mystery pen can be told from every other pen, and from blank paper.
@@ -79,10 +81,11 @@ fn line_up(judged: Judgment, wanted: Size?) -> List<Size> {
   [first] + fair.filter(pen => pen != first)
 }
 
-// Returns a puzzle for each worksheet, or no puzzles if there's no fair mystery.
-pub fn deal(judged: Judgment, wanted: Size?, sheets: Size) -> List<Puzzle> {
-  require sheets > 0
-  claim result.size == 0 or result.size == sheets
+// Returns a puzzle for each group, or one for the whole class if there are no groups. Returns no
+// puzzles if there's no fair mystery.
+pub fn deal(judged: Judgment, wanted: Size?, groups: GroupCount?) -> List<Puzzle> {
+  claim result.size == 0 or result.size == (groups else 1)
+  claim are_owned_in_order(result, groups)
   claim every made in result {
     made.palette == judged.palette and made.looks == as_printed(judged.looks, judged.palette)
   }
@@ -105,10 +108,12 @@ pub fn deal(judged: Judgment, wanted: Size?, sheets: Size) -> List<Puzzle> {
   line = line_up(judged, wanted)
   if line.is_empty() { return [] }
 
+  sheets = groups else 1
   puzzles = List.filled_by(sheets, sheet => Puzzle {
     palette: judged.palette,
     looks: judged.printed,
     mystery: line[sheet % line.size],
+    owner: if groups is none { none } else { Group(sheet) },
   })
 
   prove every at, pen in line {
@@ -116,6 +121,13 @@ pub fn deal(judged: Judgment, wanted: Size?, sheets: Size) -> List<Puzzle> {
   }
 
   puzzles
+}
+
+// Does each puzzle go to the group at its position, or else to the whole class?
+pub spec fn are_owned_in_order(puzzles: [Puzzle], groups: GroupCount?) -> Bool {
+  every sheet, made in puzzles {
+    if groups is none { made.owner is none } else { made.owner is some(owner) and owner == sheet }
+  }
 }
 
 // Is the pen the mystery of a worksheet before this one?

@@ -1,6 +1,6 @@
 // The whole experiment: every trial, the clearest one's strips, and the mysteries.
 import ./fairness { Verdict, as_printed, is_fair, is_fair_in }
-import ./group { GroupCount }
+import ./group { Group, GroupCount }
 import ./lab { Lab, Minutes }
 import ./look { Look, Palette }
 import ./puzzle { Puzzle }
@@ -44,6 +44,7 @@ pub type Rehearsal {
   }
   // Every group gets a mystery if any does, and none share one while a fair pen goes unused.
   claim @puzzles.size == 0 or @puzzles.size == (@groups else 1)
+  claim puzzle.are_owned_in_order(@puzzles, @groups)
   claim puzzle.shares_only_when_all_are_used(@puzzles, @looks, @palette)
 
 // `wanted` is the pen that the teacher asked to have as the first mystery, if she named one.
@@ -51,8 +52,8 @@ pub fn rehearse(
   lab: Lab,
   time_limit: Minutes,
   wanted: Size?,
-  groups: GroupCount? = none,
-  palette: Palette = :color,
+  groups: GroupCount?,
+  palette: Palette,
 ) -> Rehearsal {
   claim result.lab == lab and result.time_limit == time_limit and result.groups == groups
   claim result.palette == palette
@@ -99,7 +100,7 @@ pub fn rehearse(
   looks = trial.looks_at(edit strips, best.stop)
   judged = fairness.judge(looks, palette)
   verdicts = judged.verdicts
-  puzzles = puzzle.deal(judged, wanted, groups else 1)
+  puzzles = puzzle.deal(judged, wanted, groups)
   proof trial.counts_fair_pens(best, lab, looks)
   prove every tried in trials {
     every others: List<Look> {
@@ -129,3 +130,13 @@ pub fn rehearse(
 }
 
 pub fn Rehearsal.liquid_name(self) -> Str { @lab.liquids[@best.liquid].name }
+
+// Returns the pens that were dealt to groups, in that order, each with the groups that share it.
+pub fn Rehearsal.groups_by_mystery(self) -> Map<Size, List<Group>> {
+  var sharing = Map<Size, List<Group>>()
+  for made in @puzzles {
+    if made.owner is some(owner) { sharing.get_or_insert(made.mystery, []).push(owner) }
+  }
+
+  sharing
+}

@@ -1,3 +1,4 @@
+import ./helpers { rehearsal_of }
 import ./trace
 
 // There are few choices, so that twins, ties and invisible inks come up often.
@@ -36,7 +37,7 @@ fn dye_line(name: Str, dye: SampleDye) -> Text {
 }
 
 test "there's a mystery whenever any trial allows one, and it has no twin" (pens: [SamplePen; 3]) {
-  rehearsal = rehearse(sample_lab(pens), 2, none)
+  rehearsal = rehearsal_of(sample_lab(pens), 2)
 
   // This runs each trial afresh, and asks the puzzle's own rule, not the trial's score.
   var most_fair = 0
@@ -44,7 +45,7 @@ test "there's a mystery whenever any trial allows one, and it has no twin" (pens
     var strips = trial.start(rehearsal.lab, liquid)
     looks = trial.looks_at(edit strips, stop)
     judged = fairness.judge(looks, :color)
-    most_fair = max(most_fair, [0, 1, 2].count(pen => puzzle.deal(judged, pen, 1).size == 1))
+    most_fair = max(most_fair, [0, 1, 2].count(pen => puzzle.deal(judged, pen, none).size == 1))
     if (liquid, stop) == (rehearsal.best.liquid, rehearsal.best.stop) {
       expect looks == rehearsal.looks
     }
@@ -71,7 +72,7 @@ test "the same mixture in another order or amount is never the mystery" (
   }
 
   text.add("pen First: {written.join(", ")}\npen Second: {scaled.reversed().join(", ")}\n")
-  expect rehearse(lab.parse(text), 3, none).puzzles.is_empty()
+  expect rehearsal_of(lab.parse(text), 3).puzzles.is_empty()
 }
 
 test "two waterproof inks that both leave a black line aren't a mystery" {
@@ -83,7 +84,7 @@ test "two waterproof inks that both leave a black line aren't a mystery" {
     pen Marker: 1 part soot
     pen Biro: 11 parts lemon, 1 part green
     """)
-  rehearsal = rehearse(listed, 1, none)
+  rehearsal = rehearsal_of(listed, 1)
   lines = rehearsal.looks.map(look => look.cells[trace.ink_line])
   expect lines.map(color => (color.red, color.green, color.blue)) == [(0, 0, 0), (26, 26, 0)]
   expect rehearsal.puzzles.is_empty()

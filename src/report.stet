@@ -2,7 +2,7 @@
 import unicode
 import ./compare
 import ./fairness { Rival }
-import ./group { Group }
+import ./group
 import ./measure { Height }
 import ./rehearsal { Rehearsal }
 import ./seen
@@ -17,12 +17,11 @@ pub fn text(rehearsal: Rehearsal) -> Text {
     sections.push(pen_heading(rehearsal, pen) + dye_table(rehearsal.strips[pen]))
   }
 
-  if rehearsal.groups is not none {
-    groups = List.filled_by(rehearsal.puzzles.size, at => Group(at))
-    for pen, sharing in groups.group_by(at => rehearsal.puzzles[at].mystery) {
-      sections.push("{group.heading(sharing)}\n{answers(rehearsal, pen)}")
-    }
-  } else if rehearsal.puzzles is [made] {
+  for pen, sharing in rehearsal.groups_by_mystery() {
+    sections.push("{group.heading(sharing)}\n{answers(rehearsal, pen)}")
+  }
+
+  if rehearsal.puzzles is [made] and made.owner is none {
     sections.push(
       "The mystery is pen {made.mystery + 1}, {rehearsal.lab.pens[made.mystery].name}.\n"
     )

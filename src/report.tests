@@ -1,4 +1,4 @@
-import ./helpers { lab_of }
+import ./helpers { lab_of, rehearsal_of }
 import ./lab
 import ./look { Look, Palette }
 import ./readers { PrintedStrip, bands_answered, strips_on }
@@ -12,7 +12,7 @@ test "a dye whose share rounds to one unit, or to none, is still listed" {
 }
 
 test "an invisible ink is said to be like blank paper" {
-  printed = text(rehearsal.rehearse(lab_of(["1 part filler", "1 part green"]), 1, none))
+  printed = text(rehearsal_of(lab_of(["1 part filler", "1 part green"]), 1))
   expect printed.contains("1. Pen 1 can't be told from blank paper (0 points).")
   expect printed.ends_with("The mystery is pen 2, Pen 2.\n")
 }
@@ -29,7 +29,7 @@ const three_liquids = """
   """
 
 test "each liquid's row has its own best stop, and Rf is measured against the wet edge" {
-  rehearsed = rehearsal.rehearse(lab.parse(three_liquids), 2, none)
+  rehearsed = rehearsal_of(lab.parse(three_liquids), 2)
   lines = text(rehearsed).lines().map(line => line.words().list().join(" "))
   points = compare.difference(rehearsed.looks[0], rehearsed.looks[1])
   expect lines[3..6] == [
@@ -77,15 +77,14 @@ test "with groups, the last line gives way to the answers for each pen dealt" {
     4. Pen 1, Rainbow
 
     """
-  whole_class = text(rehearsal.rehearse(listed, 20, 1))
-  expect text(rehearsal.rehearse(listed, 20, 1, groups: 3))
+  whole_class = text(rehearsal_of(listed, 20, 1))
+  expect text(rehearsal_of(listed, 20, 1, groups: 3))
     == whole_class.trim_suffix("The mystery is pen 2, Plum.\n") + expected
 }
 
 test "with no fair mystery, groups make no difference to the report" {
   listed = lab_of(["1 part green", "2 parts green"])
-  expect text(rehearsal.rehearse(listed, 1, none, groups: 2))
-    == text(rehearsal.rehearse(listed, 1, none))
+  expect text(rehearsal_of(listed, 1, groups: 2)) == text(rehearsal_of(listed, 1))
 }
 
 test "the key says that the worksheets are in gray, if there are any" {
@@ -95,19 +94,19 @@ test "the key says that the worksheets are in gray, if there are any" {
     In gray, Pen 2 can't be told from Pen 1, so it can't be a mystery.
 
     """
-  expect text(rehearsal.rehearse(listed, 10, 2, palette: :gray))
-    == text(rehearsal.rehearse(listed, 10, 2))
+  expect text(rehearsal_of(listed, 10, 2, palette: :gray))
+    == text(rehearsal_of(listed, 10, 2))
       .replace("ink line.\n", "ink line.\nThe worksheets are in gray.\n{reasons}")
-  expect text(rehearsal.rehearse(listed, 10, 0, palette: :gray))
-    == text(rehearsal.rehearse(listed, 10, 0))
+  expect text(rehearsal_of(listed, 10, 0, palette: :gray))
+    == text(rehearsal_of(listed, 10, 0))
       .replace("ink line.\n", "ink line.\n{reasons}")
       .trim_suffix("\nThe mystery is pen 1, Pen 1.\n")
 }
 
 test "answer 3 accepts the next band up if the lowest is faint on the group's own sheet" {
   listed = lab_of(["2 parts cyan, 1 part primrose", "1 part soot"])
-  expect text(rehearsal.rehearse(listed, 10, 0, 1, :color)).contains("\n3. Primrose\n")
-  expect text(rehearsal.rehearse(listed, 10, 0, 1, :gray)).contains("\n3. Primrose or Cyan\n")
+  expect text(rehearsal_of(listed, 10, 0, 1, :color)).contains("\n3. Primrose\n")
+  expect text(rehearsal_of(listed, 10, 0, 1, :gray)).contains("\n3. Primrose or Cyan\n")
 }
 
 // Two of these are one color, one is all but that, and the last three are pale in gray.
@@ -138,7 +137,7 @@ fn rehearse_mixture(dyes: [SampleDye], palette: Palette) -> Rehearsal {
   }
 
   listed.add("pen Mixture: {recipe.join(", ")}\npen Black: 1 part soot")
-  rehearsal.rehearse(lab.parse(listed), 1, 0, 1, palette)
+  rehearsal_of(lab.parse(listed), 1, 0, 1, palette)
 }
 
 fn positions(band: readers.AnsweredBand) -> List<Int> {
@@ -169,7 +168,7 @@ test "a band is said to run into the one above just when its sheet doesn't part 
   palette = each(Palette.all)
   rehearsed = rehearse_mixture(dyes, palette)
   [made] = rehearsed.puzzles else return
-  mystery = strips_on(worksheet.svg(rehearsed.lab.pens, made, "Water", rehearsed.best.stop))[0]
+  mystery = strips_on(worksheet.svg(worksheet.Template.of(rehearsed), made))[0]
   answered = bands_answered(text(rehearsed))
   var expected: List<Bool> = [false]
   for at in 1..answered.size {
@@ -220,7 +219,7 @@ test "every pen that the key calls distinct is dealt, or else the key says why n
   set_time_limit(120s)
   palette = each(Palette.all)
   recipes = inks.map(ink => "1 part {ink.name}")
-  rehearsed = rehearsal.rehearse(lab_of(recipes.map(recipe => recipe[..])), 10, none, 4, palette)
+  rehearsed = rehearsal_of(lab_of(recipes.map(recipe => recipe[..])), 10, none, 4, palette)
   key = text(rehearsed)
   grays = rehearsed.looks.map(own => own.printed_in(:gray))
   var expected = List<Text>()

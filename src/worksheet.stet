@@ -45,30 +45,33 @@ const band_rows_on_a4 = 6
 // One strip on the page. `ink_id` names its gradient, `mark` is at its top and `name` is under it.
 data PaperStrip { ink_id: Text, mark: Text, name: Str, look: read Look }
 
+// What all of a run's worksheets have in common. Each one adds its own puzzle.
+pub data Template { pens: List<Pen>, liquid_name: Text, stop: Seconds, band_rows: Size }
+
+pub fn Template.of(rehearsal: Rehearsal) -> Template {
+  Template {
+    pens: rehearsal.lab.pens,
+    liquid_name: rehearsal.liquid_name(),
+    stop: rehearsal.best.stop,
+    band_rows: count_band_rows(rehearsal),
+  }
+}
+
 // Returns how many rows question 2 has. It's the same for every group, so that the rows don't say
 // whose mystery is which.
-pub fn count_band_rows(rehearsal: Rehearsal) -> Size {
-  if rehearsal.groups is none { return usual_band_rows }
-
+fn count_band_rows(rehearsal: Rehearsal) -> Size {
   var rows = usual_band_rows
-  for puzzle in rehearsal.puzzles {
-    rows = max(rows, seen.bands(rehearsal.strips[puzzle.mystery], rehearsal.palette).size)
+  for pen, _ in rehearsal.groups_by_mystery() {
+    rows = max(rows, seen.bands(rehearsal.strips[pen], rehearsal.palette).size)
   }
 
   rows
 }
 
-// `owner` is none if the worksheet is for the whole class.
-pub fn svg(
-  pens: [Pen],
-  puzzle: Puzzle,
-  liquid_name: Str,
-  stop: Seconds,
-  owner: Group? = none,
-  band_rows: Size = usual_band_rows,
-) -> Text {
-  require pens.size == puzzle.looks.size
+pub fn svg(template: Template, puzzle: Puzzle) -> Text {
+  require template.pens.size == puzzle.looks.size
 
+  Template { pens, liquid_name, stop, band_rows } = template
   mystery = PaperStrip {
     ink_id: "mystery",
     mark: "?",
@@ -102,7 +105,7 @@ pub fn svg(
       font-size="{font_size}" fill="#222">
     <defs>{inks}{filter}</defs>
     <rect width="{page_width}" height="{page_height}" fill="white"/>
-    {heading(liquid_name, stop, owner, palette)}
+    {heading(liquid_name, stop, puzzle.owner, palette)}
     {rows}
     <g transform="translate(0 {questions_top})">{questions(band_rows, palette)}</g>
     </svg>

@@ -1,5 +1,6 @@
 import ./fairness { judge }
-import ./helpers { lab_of, look_of }
+import ./group { GroupCount }
+import ./helpers { lab_of, look_of, rehearsal_of }
 import ./puzzle { deal }
 import ./readers {
   blanks_on, is_all_gray, liquid_name_right, page_length, paints_on, strips_on, words_on,
@@ -16,20 +17,21 @@ const recipes: List<Str> = [
 ]
 
 // Draws a worksheet for the first few recipes, as they look after 2:30 whatever `stop` says. A
-// `name` is given to the liquid and to every pen.
+// `name` is given to the liquid and to every pen. With `groups`, it's the last group's sheet.
 fn sheet(
   pens: Size,
   mystery: Size?,
   name: Str? = none,
   palette: Palette = :color,
-  owner: Group? = none,
+  groups: GroupCount? = none,
   band_rows: Size = 4,
   stop: Seconds = 150,
 ) -> Text {
   looks = recipes[..pens].map(recipe => look_of(recipe, 150))
-  [puzzle] = deal(judge(looks, palette), mystery, 1) else panic("the mystery is fair")
+  puzzles = deal(judge(looks, palette), mystery, groups)
+  puzzle = puzzles.last() else panic("the mystery is fair")
   named = lab_of(recipes[..pens]).pens.map(pen => Pen { ..pen, name: name else pen.name })
-  svg(named, puzzle, name else "Water", stop, owner, band_rows)
+  svg(Template { pens: named, liquid_name: name else "Water", stop, band_rows }, puzzle)
 }
 
 test "only the mystery strip's own colors depend on the answer" {
@@ -88,13 +90,13 @@ test "no strip covers another or runs off the page, and each row's ruler starts 
 }
 
 test "the heading names the group, if there is one" {
-  expect words_on(sheet(2, 0, owner: 25)).starts_with("Which pen wrote the note? Group Z Name ")
+  expect words_on(sheet(2, 0, groups: 26)).starts_with("Which pen wrote the note? Group Z Name ")
   expect words_on(sheet(2, 0)).starts_with("Which pen wrote the note? Name ")
 }
 
 test "the questions make room for each band's row, and six pens with six rows fit on A4" {
   (pens, rows) = (each(6, 7), each(4, 5, 6, 7, 17))
-  page = sheet(pens, 0, owner: 0, band_rows: rows)
+  page = sheet(pens, 0, groups: 1, band_rows: rows)
   expect blanks_on(page, 78.0).size == rows
   expect (page_length(page) == 297.0) == (pens <= 6 and rows <= 6)
   expect page.contains("viewBox=\"0 0 210 {page_length(page)}\"")
@@ -109,8 +111,9 @@ test "the questions make room for each band's row, and six pens with six rows fi
 
 test "every kind of worksheet says which ruler to use among its questions, in no extra room" {
   (pens, length) = each((2, 297.0), (7, 439.0))
-  (owner, rows, overflow): (Group?, Size, F64) = each((none, 4, 0.0), (0, 6, 0.0), (25, 7, 7.0))
-  page = sheet(pens, none, palette: each(Palette.all), owner: owner, band_rows: rows)
+  (groups, rows, overflow): (GroupCount?, Size, F64) =
+    each((none, 4, 0.0), (1, 6, 0.0), (26, 7, 7.0))
+  page = sheet(pens, none, palette: each(Palette.all), groups: groups, band_rows: rows)
   last_part = page.split_text(`<g transform=`).last() else panic("there are no questions")
   expect words_on(last_part).contains(" Measure with the printed ruler. ")
   expect page_length(page) == length + overflow
@@ -167,9 +170,9 @@ test "only the mysteries that are dealt to groups add rows" {
   many =
     "1 part cyan, 1 part quick magenta, 1 part green, 1 part magenta, 1 part yellow, 1 part soot"
   listed = lab_of(["1 part green", many])
-  expect count_band_rows(rehearsal.rehearse(listed, 10, 0, groups: 1)) == 4
-  expect count_band_rows(rehearsal.rehearse(listed, 10, 0, groups: 2)) == 5
-  expect count_band_rows(rehearsal.rehearse(listed, 10, 1)) == 4
+  expect count_band_rows(rehearsal_of(listed, 10, 0, groups: 1)) == 4
+  expect count_band_rows(rehearsal_of(listed, 10, 0, groups: 2)) == 5
+  expect count_band_rows(rehearsal_of(listed, 10, 1)) == 4
 }
 
 // Leaves out the six digits of each color that's written with that many.
@@ -180,9 +183,9 @@ fn without_paints(page: Str) -> List<Text> {
 }
 
 test "a gray worksheet differs only in its colors, which are all gray, and in two words" {
-  (owner, rows): (Group?, Size) = each((none, 4), (1, 7))
-  colored = sheet(7, 3, owner: owner, band_rows: rows)
-  gray = sheet(7, 3, palette: :gray, owner: owner, band_rows: rows)
+  (groups, rows): (GroupCount?, Size) = each((none, 4), (1, 7))
+  colored = sheet(7, 3, groups: groups, band_rows: rows)
+  gray = sheet(7, 3, palette: :gray, groups: groups, band_rows: rows)
   expect is_all_gray(gray)
   expect paints_on(gray) == paints_on(colored).map(paint => paint.printed_in(:gray))
 
@@ -197,8 +200,8 @@ test "a gray worksheet differs only in its colors, which are all gray, and in tw
 test "a band that's faint in gray still gets a row" {
   many = "1 part cyan, 1 part primrose, 1 part green, 1 part yellow, 1 part soot"
   listed = lab_of(["1 part green", many])
-  expect count_band_rows(rehearsal.rehearse(listed, 10, 1, 1, :color)) == 5
-  expect count_band_rows(rehearsal.rehearse(listed, 10, 1, 1, :gray)) == 5
+  expect count_band_rows(rehearsal_of(listed, 10, 1, 1, :color)) == 5
+  expect count_band_rows(rehearsal_of(listed, 10, 1, 1, :gray)) == 5
 }
 
 test "in gray, an emoji in a pen's or a liquid's name is drawn through the gray filter" {
