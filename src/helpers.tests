@@ -21,11 +21,29 @@ const shelf = """
   dye Soot: #383838, 100% in water
   """
 
-// Returns a lab with one liquid, and a pen for each recipe.
-pub fn lab_of(recipes: [Str]) -> Lab {
-  var text = "{shelf}\n"
+// Returns a lab with a pen for each recipe. `stock` has the lines for its liquids and dyes.
+pub fn lab_of(recipes: [Str], stock: Str = shelf) -> Lab {
+  var text = "{stock}\n"
   for at, recipe in recipes { text.add("pen Pen {at + 1}: {recipe}\n") }
   lab.parse(text)
+}
+
+// A dye that a test has made up, and its parts in a pen. `clings` has an entry for each liquid.
+pub data Portion { name: Text, color: Text, clings: List<Int>, parts: Int }
+
+// Returns a lab with a pen for each mixture, and a liquid for each time to climb the strip.
+pub fn mixed_lab(mixtures: [List<Portion>], climb_minutes: [Int]) -> Lab {
+  var stock = List<Text>()
+  for at, minutes in climb_minutes { stock.push("liquid {at}: {minutes} minutes") }
+  for mixture in mixtures {
+    for dye in mixture {
+      clings = List.filled_by(dye.clings.size, at => "{dye.clings[at]}% in {at}")
+      stock.push_unique("dye {dye.name}: {dye.color}, {clings.join(", ")}")
+    }
+  }
+
+  recipes = mixtures.map(mixture => mixture.map(dye => "{dye.parts} parts {dye.name}").join(", "))
+  lab_of(recipes.map(recipe => recipe[..]), stock.join("\n"))
 }
 
 // Rehearses as the command would, with just the options that are given.

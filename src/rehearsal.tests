@@ -1,12 +1,8 @@
-import ./helpers { rehearsal_of }
+import ./helpers { Portion, mixed_lab, rehearsal_of }
 import ./trace
 
 // There are few choices, so that twins, ties and invisible inks come up often.
-table Hue | text: Str {
-  red     | "red"
-  blue    | "blue"
-  white   | "white"
-}
+type SampleColor = red | blue | white
 
 table Hold  | percent: Int {
   loose     | 0
@@ -15,25 +11,24 @@ table Hold  | percent: Int {
   fast      | 100
 }
 
-data SampleDye { hue: Hue, in_water: Hold, in_oil: Hold }
+data SampleDye { color: SampleColor, in_water: Hold, in_oil: Hold }
 data SamplePen { main: SampleDye, extra: SampleDye?, parts: lab.Parts }
 
-fn sample_lab(pens: [SamplePen]) -> Lab {
-  var text = "liquid Water: 1 minute\nliquid Oil: 3 minutes\n"
-  for at, pen in pens {
-    text.add("pen {at}: {pen.parts} parts main {at}")
-    if pen.extra is some(dye) {
-      text.add(", 1 part extra {at}\n{dye_line("extra {at}", dye)}")
-    }
-
-    text.add("\n{dye_line("main {at}", pen.main)}\n")
-  }
-
-  lab.parse(text)
+fn SampleDye.portion(self, name: Str, parts: Int) -> Portion {
+  Portion { name, color: @color.name, clings: [@in_water.percent, @in_oil.percent], parts }
 }
 
-fn dye_line(name: Str, dye: SampleDye) -> Text {
-  "dye {name}: {dye.hue.text}, {dye.in_water.percent}% in water, {dye.in_oil.percent}% in oil"
+// How many minutes each liquid takes to climb.
+const water_and_oil = [1, 3]
+
+fn sample_lab(pens: [SamplePen]) -> Lab {
+  var mixtures = List<List<Portion>>()
+  for at, pen in pens {
+    mixtures.push([pen.main.portion("main {at}", pen.parts)])
+    if pen.extra is some(dye) { mixtures[at].push(dye.portion("extra {at}", 1)) }
+  }
+
+  mixed_lab(mixtures, water_and_oil)
 }
 
 test "there's a mystery whenever any trial allows one, and it has no twin" (pens: [SamplePen; 3]) {
@@ -56,23 +51,16 @@ test "there's a mystery whenever any trial allows one, and it has no twin" (pens
   for made in rehearsal.puzzles { expect pens.count(pen => pen == pens[made.mystery]) == 1 }
 }
 
-type FewParts = Int where 1 <= it <= 1000
+type Factor = Int where 1 <= it <= 1000
 
 // The proof that the mystery has no twin only covers recipes that are written alike.
 test "the same mixture in another order or amount is never the mystery" (
-  shares: [(SampleDye, FewParts); 3],
-  times: FewParts,
+  shares: [(SampleDye, Factor); 3],
+  times: Factor,
 ) {
-  var text = "liquid Water: 1 minute\nliquid Oil: 3 minutes\n"
-  var written = List<Text>(), scaled = List<Text>()
-  for at, (dye, parts) in shares {
-    text.add("{dye_line("{at}", dye)}\n")
-    written.push("{parts} parts {at}")
-    scaled.push("{parts * times} parts {at}")
-  }
-
-  text.add("pen First: {written.join(", ")}\npen Second: {scaled.reversed().join(", ")}\n")
-  expect rehearsal_of(lab.parse(text), 3).puzzles.is_empty()
+  written = List.filled_by(3, at => shares[at].0.portion("{at}", shares[at].1))
+  scaled = written.map(dye => Portion { ..dye, parts: dye.parts * times })
+  expect rehearsal_of(mixed_lab([written, scaled.reversed()], water_and_oil), 3).puzzles.is_empty()
 }
 
 test "two waterproof inks that both leave a black line aren't a mystery" {

@@ -1,4 +1,4 @@
-import ./helpers { lab_of, rehearsal_of }
+import ./helpers { Portion, lab_of, mixed_lab, rehearsal_of }
 import ./lab
 import ./look { Look, Palette }
 import ./readers { PrintedStrip, bands_answered, strips_on }
@@ -18,7 +18,7 @@ test "an invisible ink is said to be like blank paper" {
 }
 
 // Both dyes ride together in water and in oil. They part in brine, which is too slow to top out.
-const three_liquids = """
+const parted_by_brine = """
   liquid Water: 1 minute
   liquid Brine: 8 minutes
   liquid Oil: 3 minutes
@@ -29,7 +29,7 @@ const three_liquids = """
   """
 
 test "each liquid's row has its own best stop, and Rf is measured against the wet edge" {
-  rehearsed = rehearsal_of(lab.parse(three_liquids), 2)
+  rehearsed = rehearsal_of(lab.parse(parted_by_brine), 2)
   lines = text(rehearsed).lines().map(line => line.words().list().join(" "))
   points = compare.difference(rehearsed.looks[0], rehearsed.looks[1])
   expect lines[3..6] == [
@@ -123,21 +123,24 @@ table Hue  | written: Str | value: Int {
 // Each dye clings a step more than the one before, so that near neighbors come up often.
 type ClingStep = Int where 0 <= it <= 25
 type FewParts = Int where 1 <= it <= 20
-data SampleDye { hue: Hue, step: ClingStep, parts: FewParts }
+data NeighborDye { hue: Hue, step: ClingStep, parts: FewParts }
 
 // Rehearses for one group, whose mystery is this mixture if it's fair. Each dye is named by its
 // position.
-fn rehearse_mixture(dyes: [SampleDye], palette: Palette) -> Rehearsal {
-  var listed = "liquid Water: 1 minute\ndye Soot: black, 100% in water\n"
-  var recipe = List<Text>(), cling = 0
+fn rehearse_mixture(dyes: [NeighborDye], palette: Palette) -> Rehearsal {
+  var mixture = List<Portion>(), cling = 0
   for at, dye in dyes {
     cling += dye.step
-    listed.add("dye {at}: {dye.hue.written}, {cling}% in water\n")
-    recipe.push("{dye.parts} parts {at}")
+    mixture.push(Portion {
+      name: "{at}",
+      color: dye.hue.written,
+      clings: [cling],
+      parts: dye.parts,
+    })
   }
 
-  listed.add("pen Mixture: {recipe.join(", ")}\npen Black: 1 part soot")
-  rehearsal_of(lab.parse(listed), 1, 0, 1, palette)
+  soot = Portion { name: "Soot", color: "black", clings: [100], parts: 1 }
+  rehearsal_of(mixed_lab([mixture, [soot]], climb_minutes: [1]), 1, 0, 1, palette)
 }
 
 fn positions(band: readers.AnsweredBand) -> List<Int> {
@@ -163,7 +166,7 @@ fn shows_gap(printed: PrintedStrip, low_mm: F64, high_mm: F64) -> Bool {
 }
 
 test "a band is said to run into the one above just when its sheet doesn't part them" (
-  dyes: [SampleDye; 4],
+  dyes: [NeighborDye; 4],
 ) {
   palette = each(Palette.all)
   rehearsed = rehearse_mixture(dyes, palette)
@@ -183,7 +186,7 @@ test "a band is said to run into the one above just when its sheet doesn't part 
 }
 
 test "the answers list each dye that shows anywhere, and allow for missing a faint one" (
-  dyes: [SampleDye; 4],
+  dyes: [NeighborDye; 4],
 ) {
   palette = each(Palette.all)
   rehearsed = rehearse_mixture(dyes, palette)
@@ -211,10 +214,10 @@ test "the answers list each dye that shows anywhere, and allow for missing a fai
 }
 
 // The first three are alike in gray, and the next two are like blank paper there.
-type Ink = magenta | teal | green | primrose | filler | soot
+type ShelfDye = magenta | teal | green | primrose | filler | soot
 
 test "every pen that the key calls distinct is dealt, or else the key says why not" (
-  inks: [Ink; 4],
+  inks: [ShelfDye; 4],
 ) {
   set_time_limit(120s)
   palette = each(Palette.all)

@@ -1,14 +1,13 @@
-import ./helpers
+import ./helpers { Portion, mixed_lab }
 import ./lab { Lab }
 import ./stopwatch { Seconds }
 import ./trace
 
 // Each dye is its color, which is also its name, then its cling and its parts.
 fn lab_with(dyes: [(Str, Int, Int)]) -> Lab {
-  var text = "liquid Water: 1 minute\n"
-  for (color, cling, _) in dyes { text.add("dye {color}: {color}, {cling}% in water\n") }
-  recipe = dyes.map(((color, _, parts)) => "{parts} parts {color}").join(", ")
-  lab.parse("{text}pen One: {recipe}\npen Two: {recipe}")
+  mixture =
+    dyes.map(((color, cling, parts)) => Portion { name: color, color, clings: [cling], parts })
+  mixed_lab([mixture, mixture], climb_minutes: [1])
 }
 
 fn strip_of(dyes: [(Str, Int, Int)], seconds: Seconds = 60) -> Strip {

@@ -1,7 +1,7 @@
 import ./lab { Dye, Parts }
 import ./trace { height_of }
 
-const shelf = """
+const three_speeds = """
   liquid Water: 10 minutes
   liquid Oil: 200 minutes
   dye Runner: red, 0% in water, 0% in oil
@@ -12,7 +12,7 @@ const shelf = """
   """
 
 fn strip_after(pen: Size, liquid: Size, seconds: Seconds) -> Strip {
-  var strip = Strip(lab.parse(shelf), pen, liquid)
+  var strip = Strip(lab.parse(three_speeds), pen, liquid)
   strip.run_until(seconds)
   strip
 }

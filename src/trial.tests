@@ -1,7 +1,7 @@
 import ./helpers { lab_of, look_of }
 
 // Water carries both dyes together. Syrup parts them the most, but only in a long lesson.
-const three_liquids = """
+const best_in_syrup = """
   liquid Water: 2 minutes
   liquid Brine: 8 minutes
   liquid Syrup: 40 minutes
@@ -17,19 +17,19 @@ fn pick(text: Str, time_limit: Minutes) -> (Size, Seconds) {
 }
 
 test "each liquid is tried every half minute, until it tops out or the time is up" {
-  tried = try_all(lab.parse(three_liquids), 3).map(trial => (trial.liquid, trial.stop))
+  tried = try_all(lab.parse(best_in_syrup), 3).map(trial => (trial.liquid, trial.stop))
   expect tried[..4] == [(0, 30), (0, 60), (0, 90), (0, 120)]
   expect tried[4..10] == [(1, 30), (1, 60), (1, 90), (1, 120), (1, 150), (1, 180)]
   expect tried[10..] == [(2, 30), (2, 60), (2, 90), (2, 120), (2, 150), (2, 180)]
 }
 
 test "the best liquid depends on how long the class can wait" {
-  expect pick(three_liquids, 5) == (1, 300)
-  expect pick(three_liquids, 40).0 == 2
+  expect pick(best_in_syrup, 5) == (1, 300)
+  expect pick(best_in_syrup, 40).0 == 2
 }
 
 test "of two liquids that part the dyes equally, the slow one blurs them and loses" {
-  trials = try_all(lab.parse(three_liquids.replace("60% in syrup", "50% in syrup")), 40)
+  trials = try_all(lab.parse(best_in_syrup.replace("60% in syrup", "50% in syrup")), 40)
   (brine, syrup) = (clearest(trials), clearest(trials.filter(trial => trial.liquid == 2)))
   expect brine.liquid == 1
   expect syrup.score.weakest_points < brine.score.weakest_points
