@@ -68,9 +68,3 @@ pub fn look_afresh(listed: Lab, pen: Size, liquid: Size, seconds: Seconds) -> Lo
   climbing.run_until(seconds)
   Look.of(climbing)
 }
-
-// Returns the colors that a worksheet gives one strip, as markup.
-pub fn ink_of(svg: Str, id: Str) -> Text {
-  (_, some(rest)) = svg.cut_text("<linearGradient id='{id}' ") else panic("there's no ink {id}")
-  rest.cut_text("</linearGradient>").0
-}

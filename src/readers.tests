@@ -107,7 +107,7 @@ fn read_strip(svg: Str, group: Str) -> PrintedStrip {
 
   zero = number(pencil, "y1")
   (top, length) = (zero - number(ink, "y"), number(ink, "height"))
-  stops = gradient_stops(svg, attribute(ink, "fill").trim_prefix("url(#").trim_suffix(")"))
+  stops = tags_in(ink_on(svg, attribute(ink, "fill").trim_prefix("url(#").trim_suffix(")")))
   texts = texts_in(group)
   sizes = tags_in(group).filter(tag => tag.name == "text").map(tag => number(tag, "font-size"))
   var name_width = 0.0
@@ -129,11 +129,17 @@ fn read_strip(svg: Str, group: Str) -> PrintedStrip {
   }
 }
 
-fn gradient_stops(svg: Str, id: Str) -> List<html.Tag> {
-  opening = "<linearGradient id='{id}' x1='0' y1='1' x2='0' y2='0'>"
-  [_, rest] = svg.split_text(opening).list() else panic("there isn't one upward ink {id}")
-  tags_in(rest.cut_text("</linearGradient>").0)
+// Returns the colors that a worksheet gives one strip, as markup.
+pub fn ink_on(svg: Str, id: Str) -> Text {
+  [_, rest] = svg.split_text(gradient_tag(id)).list() else panic("there isn't one upward ink {id}")
+  rest.cut_text("</linearGradient>").0
 }
+
+pub fn without_mystery_ink(svg: Str) -> Text {
+  svg.replace(gradient_tag("mystery") + ink_on(svg, "mystery"), "")
+}
+
+fn gradient_tag(id: Str) -> Text { "<linearGradient id='{id}' x1='0' y1='1' x2='0' y2='0'>" }
 
 fn rgb_of(text: Str) -> Rgb {
   digits = text.trim_prefix("#")

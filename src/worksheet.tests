@@ -3,7 +3,8 @@ import ./group { GroupCount }
 import ./helpers { lab_of, look_of, rehearsal_of }
 import ./puzzle { deal }
 import ./readers {
-  blanks_on, is_all_gray, liquid_name_right, page_length, paints_on, strips_on, words_on,
+  blanks_on, ink_on, is_all_gray, liquid_name_right, page_length, paints_on, strips_on,
+  without_mystery_ink, words_on,
 }
 
 const recipes: List<Str> = [
@@ -36,11 +37,11 @@ fn sheet(
 
 test "only the mystery strip's own colors depend on the answer" {
   (first, second) = (sheet(3, 0), sheet(3, 2))
-  (first_ink, second_ink) = (helpers.ink_of(first, "mystery"), helpers.ink_of(second, "mystery"))
-  expect first_ink == helpers.ink_of(first, "pen-1")
-  expect second_ink == helpers.ink_of(second, "pen-3")
+  (first_ink, second_ink) = (ink_on(first, "mystery"), ink_on(second, "mystery"))
+  expect first_ink == ink_on(first, "pen-1")
+  expect second_ink == ink_on(second, "pen-3")
   expect first_ink != second_ink
-  expect first.replace("mystery' {first_ink}", "") == second.replace("mystery' {second_ink}", "")
+  expect without_mystery_ink(first) == without_mystery_ink(second)
 }
 
 test "in every row, each strip has its own pen's number, name and colors" {

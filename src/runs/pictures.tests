@@ -1,10 +1,10 @@
 // What the frames and the worksheets that a run saves show.
 import server/scenarios { read_file, read_file_bytes, run_command, write_file }
 import ../frame
-import ../helpers { ink_of, look_afresh }
+import ../helpers { look_afresh }
 import ../lab { Lab }
 import ../main { with_labs }
-import ../readers { strips_on, words_on }
+import ../readers { ink_on, strips_on, without_mystery_ink, words_on }
 import ./saved { expect_no_wrong_key, saved_groups, saved_key, saved_sheets, solve, text_of }
 
 // Saves paler.lab, which is the example with less lemon. Its best liquid isn't its first, and its
@@ -59,7 +59,7 @@ test "the worksheet's mystery is the pen that the saved key names" with scenario
 
     sheet = text_of("out/worksheet.svg")
     for pen in 1..=5 {
-      expect (ink_of(sheet, "pen-{pen}") == ink_of(sheet, "mystery")) == (pen == number)
+      expect (ink_on(sheet, "pen-{pen}") == ink_on(sheet, "mystery")) == (pen == number)
     }
   })
 }
@@ -92,9 +92,7 @@ test "each group's worksheet differs only in its letter and its mystery" with sc
     for letter in "ABCDEFG".chars {
       sheet = text_of("out/worksheet-{letter}.svg")
       answers.push(solve(sheet))
-      remainders.add(
-        sheet.replace("mystery' {ink_of(sheet, "mystery")}", "").replace("Group {letter}", "")
-      )
+      remainders.add(without_mystery_ink(sheet).replace("Group {letter}", ""))
     }
 
     expect remainders.size == 1
