@@ -116,6 +116,7 @@ pub fn deal(judged: Judgment, wanted: Size?, groups: GroupCount?) -> List<Puzzle
     owner: if groups is none { none } else { Group(sheet) },
   })
 
+  // This shows the last two claims where each fair pen is first dealt.
   prove every at, pen in line {
     if at < sheets { puzzles[at].mystery == pen }
   }

@@ -101,7 +101,9 @@ pub fn rehearse(
   judged = fairness.judge(looks, palette)
   verdicts = judged.verdicts
   puzzles = puzzle.deal(judged, wanted, groups)
-  proof trial.counts_fair_pens(best, lab, looks)
+
+  // This is for the last claim. A trial with a fair pen scores for it, so if the best has none, no
+  // other has one.
   prove every tried in trials {
     every others: List<Look> {
       if are_looks_of(others, lab, tried.liquid, tried.stop) {
@@ -112,18 +114,14 @@ pub fn rehearse(
     trial.counts_fair_pens(tried, lab, others)
   }
 
+  // This is why no other pen has a mystery's ink: it would look the same, and neither would be
+  // fair.
   prove every a in 0..looks.size {
     every b in 0..looks.size {
       if lab.pens[a].recipe == lab.pens[b].recipe { looks[a] == looks[b] }
     }
   } by {
     replay.same_ink_looks_the_same(looks, lab, best.liquid, best.stop, a, b)
-  }
-
-  prove every made in puzzles {
-    every other in 0..looks.size {
-      if other != made.mystery { looks[other] != looks[made.mystery] }
-    }
   }
 
   Rehearsal { lab, time_limit, trials, best, strips, looks, palette, verdicts, groups, puzzles }

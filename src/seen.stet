@@ -67,29 +67,13 @@ fn kept_dyes(strip: Strip, palette: Palette) -> List<StripDye> {
   }
 
   dyes = strip.by_cling()
-  showing = dyes.filter(dye => shows_anywhere(dye, palette))
+
+  // Sorting neither loses nor repeats a dye. The prover can find this, but only by a long search.
   prove every dye in strip.dyes {
     dyes.count(other => other == dye) == strip.dyes.count(other => other == dye)
   }
 
-  prove every dye in strip.dyes {
-    every other in dyes {
-      if other == dye {
-        shows_anywhere(other, palette) == shows_anywhere(dye, palette)
-      }
-    }
-  }
-
-  prove every dye in strip.dyes {
-    if shows_anywhere(dye, palette) {
-      showing.count(other => other == dye) == dyes.count(other => other == dye)
-    }
-  }
-
-  prove every dye in strip.dyes {
-    if not shows_anywhere(dye, palette) { showing.count(other => other == dye) == 0 }
-  }
-
+  showing = dyes.filter(dye => shows_anywhere(dye, palette))
   if showing.is_empty() { dyes.filter(dye => dye.trace.units > 0) } else { showing }
 }
 

@@ -78,7 +78,6 @@ pub fn try_all(lab: Lab, time_limit: Minutes) -> List<Trial> {
 
   var trials = List<Trial>()
   for liquid, listed in lab.liquids {
-    invariant every trial in trials { has_own_score(trial, lab) }
     invariant every earlier in 0..liquid {
       every stop: Seconds {
         if is_allowed(lab, time_limit, earlier, stop) { was_tried(trials, earlier, stop) }
